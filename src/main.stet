@@ -1,0 +1,50 @@
+// The command line. Only this module reads files or prints.
+import cli
+import io
+import system
+import ./survey { Marker }
+
+// Compares two surveys of a runway's markers. Each is a CSV file with the columns pole, east and
+// north, in meters. For a flag, leave pole blank.
+data Options {
+  before: cli.File,  // the earlier survey
+  after: cli.File,   // the later survey
+}
+
+Options is cli.Cli { before as "BEFORE", after as "AFTER" }
+
+// The ways that a run can fail. Each one holds the message for the user.
+type Failure = bad_input(Text) | read_failed(Text) | write_failed(Text)
+
+fn read_survey(file: cli.File) -> List<Marker> {
+  text = io.read_text(file.path()) catch e { fail Failure.read_failed("{e.unquoted()}") }
+  survey.parse(text) catch e {
+    fail Failure.bad_input("{file.text()}: line {e.line}: {e.problem.message()}")
+  }
+}
+
+fn run(options: Options) {
+  before = read_survey(options.before)
+  after = read_survey(options.after)
+  output = "{before.size} markers before, {after.size} after\n"
+  io.with_stdout(print => print(output)) catch e {
+    fail Failure.write_failed("the output is incomplete: {e.text()}")
+  }
+}
+
+fn report_error(exit_code: u8, message: Str) -> u8 {
+  io.report(exit_code, "iceflags: {system.unquoted_line(message)}")
+}
+
+fn main() -> u8 {
+  options = cli.read<Options>("iceflags") catch e { return cli.report(e) }
+  run(options) catch failure {
+    return match failure {
+      :bad_input(message) => report_error(1, message)
+      :read_failed(message) => report_error(2, message)
+      :write_failed(message) => report_error(3, message)
+    }
+  }
+
+  0
+}

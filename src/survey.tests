@@ -1,0 +1,45 @@
+test "reads poles and flags, to the nearest millimeter" {
+  expect parse("pole,east,north\n07,1.5,-2\n,310000.0006,1e3\n") == [
+    Marker { pole: 7, at: Point { east: 1500, north: -2000 }, line: 2 },
+    Marker { pole: none, at: Point { east: 310_000_001, north: 1_000_000 }, line: 3 },
+  ]
+}
+
+test "reads what a spreadsheet saves" {
+  text = "\u{feff}North, East ,Note,Pole\r\n\r\n2, 1,\"bent, red\", \r\n,,,\r\n"
+  expect parse(text) == [Marker { pole: none, at: Point { east: 1000, north: 2000 }, line: 3 }]
+}
+
+test "refuses a coordinate that isn't on the grid" {
+  cell = each("", "12m", "nan", "inf", "1e9", "-1e300")
+  expect parse("pole,east,north\n,0,{cell}\n") fails BadSurvey {
+    line: 2,
+    problem: :bad_coordinate("north"),
+  }
+}
+
+test "refuses a pole number that isn't a whole number" {
+  cell = each("A", "-1", "1.5")
+  expect parse("pole,east,north\n{cell},0,0\n") fails BadSurvey {
+    line: 2,
+    problem: :bad_pole_number,
+  }
+}
+
+expect parse("") fails BadSurvey { line: 1, problem: :missing_column("pole") }
+expect parse("pole,x,y\n") fails BadSurvey { line: 1, problem: :missing_column("east") }
+
+expect parse("pole,east,north\n1,2\n") fails BadSurvey {
+  line: 2,
+  problem: :not_csv(:wrong_cell_count),
+}
+
+expect parse("pole,east,north\n1,0,0\n01,5,5\n") fails BadSurvey {
+  line: 3,
+  problem: :repeated_pole(2),
+}
+
+expect parse("pole,east,north\n,3,4\n1,0,0\n,3.0,4.0\n") fails BadSurvey {
+  line: 4,
+  problem: :repeated_position(2),
+}
