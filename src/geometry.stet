@@ -1,4 +1,9 @@
 // Positions on the survey grid. They're whole millimeters, so that lengths can be compared exactly.
+// Fits and estimates use vectors of floats, in meters.
+import sorted
+import vectors { Vec2, vec2 }
+
+pub type Vector = Vec2<F64>
 
 // This is more than the Earth's circumference, so it covers any map grid.
 const max_millimeters = 100_000_000_000
@@ -9,6 +14,24 @@ pub data Point { east: Coordinate, north: Coordinate }
 // Rounds to the nearest millimeter. Returns none if that's off the grid, or isn't a number.
 pub fn coordinate_of(meters: F64) -> Coordinate? {
   Coordinate.of(try (meters * 1000.0).round().to_int())
+}
+
+pub fn meters(millimeters: Int) -> F64 { F64(millimeters) / 1000.0 }
+
+pub fn Point.vector(self) -> Vector { vec2(meters(@east), meters(@north)) }
+
+pub fn distance(a: Vector, b: Vector) -> F64 { (b - a).length() }
+
+pub fn centroid(points: [Vector]) -> Vector {
+  require not points.is_empty()
+
+  var total = vec2(0.0, 0.0)
+  for point in points { total += point }
+  total / F64(points.size)
+}
+
+pub fn median(values: [F64]) -> F64 {
+  (sorted.quantiles(values, [0.5]) else panic("there are values, and each is a number"))[0]
 }
 
 expect coordinate_of(1.2346) == 1235

@@ -2,6 +2,8 @@
 import cli
 import io
 import system
+import ./comparison
+import ./report
 import ./survey { Marker }
 
 // Compares two surveys of a runway's markers. Each is a CSV file with the columns pole, east and
@@ -26,7 +28,8 @@ fn read_survey(file: cli.File) -> List<Marker> {
 fn run(options: Options) {
   before = read_survey(options.before)
   after = read_survey(options.after)
-  output = "{before.size} markers before, {after.size} after\n"
+  compared = comparison.compare(before, after) catch e { fail Failure.bad_input(e.message) }
+  output = report.text(compared)
   io.with_stdout(print => print(output)) catch e {
     fail Failure.write_failed("the output is incomplete: {e.text()}")
   }

@@ -10,9 +10,23 @@ fn run_on(before: Str, after: Str, options: Str = "") -> CommandResult {
 
 fn with_tool(scene: fn()) { scenarios.run(main, autostart: false, scene) }
 
-test "reads both surveys" with scenarios {
+test "reports the drift and the rotation" with scenarios {
   with_tool(() => {
-    expect run_on("1,0,0\n,5,5\n", "1,0,0\n").stdout == "2 markers before, 1 after\n"
+    expect run_on("1,-50,0\n2,50,0\n", "2,30,-10\n1,30,90\n").stdout == """
+      Overall movement
+        Drift     50.00 m toward 036.9 degrees (north-east)
+        Rotation  90.000 degrees clockwise
+
+      """
+  })
+}
+
+test "one shared pole isn't enough" with scenarios {
+  with_tool(() => {
+    expect run_on("1,0,0\n2,9,0\n", "1,0,0\n3,9,0\n") == CommandResult {
+      exit_code: 1,
+      stderr: "iceflags: at least two numbered poles must be in both surveys\n",
+    }
   })
 }
 

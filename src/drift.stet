@@ -1,0 +1,47 @@
+// The overall movement: one shift and one rotation, with no stretching.
+import vectors { vec2 }
+import ./geometry { Vector, centroid, distance }
+import ./pairing { Track }
+
+// The markers turn about `center` and then move by `shift`. `turn` is the cosine and the sine of
+// the angle, counterclockwise.
+pub data Drift { center: Vector, shift: Vector, turn: Vector }
+
+// Finds the drift that leaves the least sum of squared errors.
+pub fn fit(tracks: [Track]) -> Drift {
+  from = centroid(tracks.map(track => track.from))
+  to = centroid(tracks.map(track => track.to))
+  var turn = vec2(0.0, 0.0)
+  for track in tracks {
+    a = track.from - from
+    b = track.to - to
+    turn += vec2(a.dot(b), a.cross(b))
+  }
+
+  // The sum is zero only if every angle fits equally well.
+  Drift { center: from, shift: to - from, turn: turn.normalize() else vec2(1.0, 0.0) }
+}
+
+// Returns where the drift alone would take a point of the earlier survey.
+pub fn Drift.carry(self, point: Vector) -> Vector {
+  (point - @center).rotate(@turn) + @center + @shift
+}
+
+// Returns the part of a marker's movement that the drift doesn't explain.
+pub fn Drift.leftover(self, track: Track) -> Vector { track.to - @carry(track.from) }
+
+pub fn Drift.clockwise_degrees(self) -> F64 { -@turn.y.atan2(@turn.x).to_degrees() }
+
+// No ice changes a distance by this fraction between two seasons.
+const impossible_strain = 0.2
+
+// Whether a pole's distances to most of the other poles have changed impossibly, as happens if it
+// was replanted far away or its number was misread.
+pub fn is_astray(pole: Track, poles: [Track]) -> Bool {
+  disagreements = poles.count(other => {
+    length = distance(pole.from, other.from)
+    (distance(pole.to, other.to) - length).abs() > impossible_strain * length
+  })
+
+  2 * disagreements > poles.size - 1
+}
