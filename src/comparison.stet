@@ -1,9 +1,10 @@
 // Runs each stage of the comparison in turn.
 import ./drift { Drift }
+import ./layout { Layout }
 import ./pairing { Pairing }
 import ./survey { Marker }
 
-pub data Comparison { pairing: Pairing, drift: Drift }
+pub data Comparison { layout: Layout, pairing: Pairing, drift: Drift }
 
 pub table Refusal | message: Str {
   too_few_poles   | "at least two numbered poles must be in both surveys"
@@ -13,7 +14,8 @@ pub table Refusal | message: Str {
 pub fn compare(before: [Marker], after: [Marker]) -> Comparison {
   pairing = Pairing.of_poles(before, after)
   poles = steady_poles(pairing)
-  Comparison { pairing, drift: drift.fit(poles.map(pole => pairing.track(pole))) }
+  layout = Layout.of(before)
+  Comparison { layout, pairing, drift: drift.fit(poles.map(pole => pairing.track(pole))) }
 }
 
 // Returns the paired poles that can be relied on. There are at least two.

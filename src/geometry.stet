@@ -1,6 +1,5 @@
 // Positions on the survey grid. They're whole millimeters, so that lengths can be compared exactly.
 // Fits and estimates use vectors of floats, in meters.
-import sorted
 import vectors { Vec2, vec2 }
 
 pub type Vector = Vec2<F64>
@@ -30,10 +29,26 @@ pub fn centroid(points: [Vector]) -> Vector {
   total / F64(points.size)
 }
 
-pub fn median(values: [F64]) -> F64 {
-  (sorted.quantiles(values, [0.5]) else panic("there are values, and each is a number"))[0]
+// Returns the `count` indexes in `among` whose points are closest to `target`, nearest first.
+pub fn nearest(points: [Vector], target: Vector, among: [Size], count: Size) -> List<Size> {
+  var closest = List<(F64, Size)>()
+  for index in among {
+    squared = (points[index] - target).length_squared()
+    if closest.size == count and closest.last() is some(last) and last.0 <= squared { continue }
+    closest.insert(closest.partition_point(entry => entry.0 <= squared), (squared, index))
+    closest.truncate(count)
+  }
+
+  closest.map(entry => entry.1)
 }
 
 expect coordinate_of(1.2346) == 1235
 expect coordinate_of(-0.0004) == 0
 expect coordinate_of(100_000_000.001) is none
+
+test "nearest agrees with sorting" (offsets: List<i8>, count: u8) {
+  points = offsets.map(x => vec2(F64(x), 0.0))
+  among = List.filled_by(points.size, index => Size(index))
+  expect nearest(points, vec2(0.0, 0.0), among, count)
+    == among.sorted_by(index => points[index].x.abs()).first_items(count)
+}

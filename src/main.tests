@@ -17,6 +17,8 @@ test "reports the drift and the rotation" with scenarios {
         Drift     50.00 m toward 036.9 degrees (north-east)
         Rotation  90.000 degrees clockwise
 
+      Rows: none
+
       """
   })
 }

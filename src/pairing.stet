@@ -1,5 +1,6 @@
 // Records which marker of the earlier survey is which marker of the later one.
 import ./geometry { Vector }
+import ./lists { indexes_where }
 import ./survey { Marker }
 
 // Markers are named by their indexes in `before` and `after`. `partners` has an entry for each
@@ -41,9 +42,7 @@ pub fn Pairing.join(edit self, earlier: Size, later: Size) -> Size? {
 
 // Returns the indexes of the earlier markers that have a partner.
 pub fn Pairing.paired(self) -> List<Size> {
-  List
-    .filled_by(@before.size, earlier => Size(earlier))
-    .filter(earlier => @partners[earlier] is not none)
+  indexes_where(@partners, partner => partner is not none)
 }
 
 // Where one marker stood in each survey.

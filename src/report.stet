@@ -4,9 +4,15 @@ import ./comparison { Comparison }
 import ./drift { Drift }
 import ./geometry { Vector }
 
-pub fn text(compared: Comparison) -> Text { section("Overall movement", movement(compared.drift)) }
+pub fn text(compared: Comparison) -> Text {
+  [
+    section("Overall movement", movement(compared.drift)),
+    section("Rows", row_lines(compared)),
+  ].join("\n")
+}
 
 fn section(title: Str, rows: [List<Text>]) -> Text {
+  if rows.is_empty() { return "{title}: none\n" }
   var output = "{title}\n"
   for line in unicode.format_table(rows, []).lines() { output.add("  {line}\n") }
   output
@@ -14,6 +20,21 @@ fn section(title: Str, rows: [List<Text>]) -> Text {
 
 fn movement(drift: Drift) -> List<List<Text>> {
   [["Drift", shift_text(drift.shift)], ["Rotation", rotation_text(drift.clockwise_degrees())]]
+}
+
+fn row_lines(compared: Comparison) -> List<List<Text>> {
+  var lines = List<List<Text>>()
+  for index, row in compared.layout.rows {
+    first = compared.pairing.before[row.flags[0]]
+    last = compared.pairing.before[row.flags[row.flags.size - 1]]
+    lines.push([
+      "row {index + 1}",
+      "{row.flags.size} flags",
+      "running {compass_point(row.direction)} from line {first.line} to line {last.line}",
+    ])
+  }
+
+  lines
 }
 
 fn shift_text(shift: Vector) -> Text {

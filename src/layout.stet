@@ -1,0 +1,138 @@
+// Works out how the earlier survey's flags are laid out: how far apart they are, and which of them
+// stand in rows. The later survey plays no part in this.
+import ./geometry { Vector, distance }
+import ./lists { indexes_where, median }
+import ./survey { Marker }
+
+// `flags` are indexes into the survey, in order along the row, and `direction` is a unit vector.
+pub data Row { flags: List<Size>, direction: Vector }
+
+// Where a flag is in `Layout.rows`, and where it is in that row. Both count from 0.
+pub data Place { row: Size, position: Size }
+
+pub data Layout {
+  points: List<Vector>,   // each marker's position
+  flags: List<Size>,      // the indexes of the markers that aren't poles
+  clearances: List<F64>,  // each marker's distance to the nearest other flag
+  usual_clearance: F64,   // on a runway, its width or its spacing, whichever is less
+  rows: List<Row>,
+  places: List<Place?>,  // none for a pole, or for a flag that's in no row
+}
+
+const min_row_size = 3
+
+// A row may start toward any of this many of a flag's nearest neighbors. The nearest alone won't
+// do, since it's often across the runway.
+const headings_to_try = 6
+
+// A row carries on across three lost flags, and ends at a longer gap.
+const max_gap_in_spacings = 4.5
+
+// How far a flag may be from a row's line and still belong to it, in usual clearances.
+const corridor_in_clearances = 0.25
+
+// A row's heading is taken over this many steps, so that one crooked flag doesn't lead it off.
+const heading_steps = 4
+
+pub fn Layout.of(markers: [Marker]) -> Layout {
+  require markers.size >= 2
+
+  points = markers.map(marker => marker.at.vector())
+  everything = indexes_where(markers, _ => true)
+  flags = indexes_where(markers, marker => marker.is_flag())
+
+  // With fewer than two flags, only the poles can give a sense of scale.
+  yardsticks = if flags.size >= 2 { flags } else { everything }
+  clearances = everything.map(index => clearance(points, index, yardsticks))
+
+  var layout = Layout {
+    points,
+    flags,
+    clearances,
+    usual_clearance: median(yardsticks.map(index => clearances[index])),
+    rows: [],
+    places: List.filled(markers.size, none),
+  }
+
+  layout.rows = layout.choose_rows(layout.straight_chains())
+  for number, row in layout.rows {
+    for position, flag in row.flags { layout.places[flag] = Place { row: number, position } }
+  }
+
+  layout
+}
+
+fn clearance(points: [Vector], index: Size, among: [Size]) -> F64 {
+  distance(points[index], points[nearest_others(points, index, among, 1)[0]])
+}
+
+fn nearest_others(points: [Vector], index: Size, among: [Size], count: Size) -> List<Size> {
+  geometry.nearest(points, points[index], among, count + 1).filter(other => other != index)
+}
+
+// Returns the distance to a flag's nearer neighbor in its row, or its clearance if it has no row.
+pub fn Layout.spacing(self, flag: Size) -> F64 {
+  place = @places[flag] else return @clearances[flag]
+  row = @rows[place.row].flags
+  beside = row[max(place.position - 1, 0)..min(place.position + 2, row.size)]
+  clearance(@points, flag, beside)
+}
+
+// Finds straight chains of flags in every direction. They overlap, and include diagonals.
+fn Layout.straight_chains(self) -> List<List<Size>> {
+  var chains = List<List<Size>>(), chains_through = List.filled(@points.size, List<Int>())
+  for flag in @flags {
+    for neighbor in nearest_others(@points, flag, @flags, headings_to_try) {
+      if chains_through[flag].any(chain => chains_through[neighbor].has(chain)) { continue }
+      step = @points[neighbor] - @points[flag]
+      var chain: List<Size> = [flag]
+      @extend(edit chain, step)
+      chain.reverse()
+      @extend(edit chain, -step)
+      for member in chain { chains_through[member].push(chains.size) }
+      chains.push(chain)
+    }
+  }
+
+  chains
+}
+
+// Adds flags to the end of a chain for as long as there's another straight ahead.
+fn Layout.extend(self, edit chain: List<Size>, first_step: Vector) {
+  max_gap = max_gap_in_spacings * first_step.length()
+  corridor = corridor_in_clearances * @usual_clearance
+  var is_member = List.filled(@points.size, false)
+  for member in chain { is_member[member] = true }
+  loop {
+    end = @points[chain[chain.size - 1]]
+    back = chain.get(chain.size - 1 - heading_steps)
+    heading =
+      (if back is some(flag) { end - @points[flag] } else { first_step }).normalize_or_zero()
+    ahead = @flags.filter(flag => {
+      step = @points[flag] - end
+      (forward, sideways) = (heading.dot(step), heading.cross(step).abs())
+      sideways <= corridor and 2.0 * sideways < forward <= max_gap and not is_member[flag]
+    })
+
+    next = ahead.min_by(flag => distance(end, @points[flag])) else return
+    is_member[next] = true
+    chain.push(next)
+  }
+}
+
+// Lets the chains with the most flags take them first. Rows come out in the file's order, and each
+// starts at the end that's listed first.
+fn Layout.choose_rows(self, chains: [List<Size>]) -> List<Row> {
+  var rows = List<Row>(), is_taken = List.filled(@points.size, false)
+  for chain in chains.sorted_by(chain => (-chain.size, @span(chain).length())) {
+    var flags = chain.filter(flag => not is_taken[flag])
+    if flags.size < min_row_size { continue }
+    if flags[0] > flags[flags.size - 1] { flags.reverse() }
+    for flag in flags { is_taken[flag] = true }
+    rows.push(Row { flags, direction: @span(flags).normalize_or_zero() })
+  }
+
+  rows.sorted_by(row => row.flags[0])
+}
+
+fn Layout.span(self, chain: [Size]) -> Vector { @points[chain[chain.size - 1]] - @points[chain[0]] }

@@ -1,0 +1,39 @@
+import ./runways { add_marker, drifted, jittered, runway }
+
+fn rows_of(markers: [Marker]) -> List<List<Size>> { Layout.of(markers).rows.map(row => row.flags) }
+
+fn count_from(first: Int, count: Int) -> List<Size> { List.filled_by(count, i => Size(first + i)) }
+
+test "finds a runway's rows, whatever its shape and heading" (degrees: u16, seed: u16) {
+  (spacing, width) = each((50.0, 60.0), (60.0, 60.0), (150.0, 45.0), (300.0, 30.0))
+  markers = drifted(jittered(runway(3, 10, spacing, width), 1.0, seed), 5e5, -1e6, F64(degrees))
+  expect rows_of(markers) == [count_from(0, 10), count_from(10, 10), count_from(20, 10)]
+}
+
+test "a row carries on past three lost flags and a crooked one" {
+  var markers = runway(rows: 1)
+  markers[1].at.north = 8000
+  markers.remove_range(4, 7)
+  expect rows_of(markers) == [count_from(0, 9)]
+  expect Layout.of(markers).spacing(4) == 50.0
+}
+
+test "flags across the threshold form a row, and a lone flag is in none" {
+  var markers = runway()
+  for north in [15.0, 30.0, 45.0] { add_marker(edit markers, 0.0, north) }
+  add_marker(edit markers, 310.0, 400.0)
+  expect rows_of(markers) == [count_from(0, 12), count_from(12, 12), count_from(28, 3)]
+  expect Layout.of(markers).places[31] is none
+}
+
+test "a ring of flags doesn't go round for ever" {
+  var markers = List<Marker>()
+  for degrees in 0..360 {
+    angle = F64(degrees).to_radians()
+    add_marker(edit markers, 1000.0 * angle.cos(), 1000.0 * angle.sin())
+  }
+
+  expect rows_of(markers).map(row => row.size) == [360]
+}
+
+expect rows_of(runway(rows: each(0, 1), flags: each(1, 2))).is_empty()

@@ -1,0 +1,55 @@
+// Made-up runways for the tests. Lengths are in meters.
+import random
+import vectors { vec2 }
+import ./geometry { Point, Vector }
+import ./survey { Marker }
+
+pub fn point(at: Vector) -> Point {
+  Point {
+    east: geometry.coordinate_of(at.x) else panic("a test's markers are on the grid"),
+    north: geometry.coordinate_of(at.y) else panic("a test's markers are on the grid"),
+  }
+}
+
+// A marker keeps its `line` through every change below, so a test can tell which is really which.
+pub fn add_marker(edit markers: List<Marker>, east: F64, north: F64, pole: u64? = none) {
+  line = (markers.map(marker => marker.line).max() else -1) + 1
+  markers.push(Marker { pole, at: point(vec2(east, north)), line })
+}
+
+// Rows that run east from 0, listed one after another. Then come poles 1 and 2 off the west end and
+// poles 3 and 4 off the east end.
+pub fn runway(
+  rows: Int = 2,
+  flags: Int = 12,
+  spacing: F64 = 50.0,
+  width: F64 = 60.0,
+) -> List<Marker> {
+  var markers = List<Marker>()
+  for row in 0..rows {
+    for flag in 0..flags {
+      add_marker(edit markers, F64(flag) * spacing, F64(row) * width)
+    }
+  }
+
+  add_marker(edit markers, -spacing, -20.0, 1)
+  add_marker(edit markers, -spacing, 80.0, 2)
+  add_marker(edit markers, F64(flags) * spacing, -20.0, 3)
+  add_marker(edit markers, F64(flags) * spacing, 80.0, 4)
+  markers
+}
+
+pub fn moved(markers: [Marker], to: fn(Vector) -> Vector) -> List<Marker> {
+  markers.map(marker => Marker { ..marker, at: point(to(marker.at.vector())) })
+}
+
+pub fn drifted(markers: [Marker], east: F64, north: F64, degrees: F64) -> List<Marker> {
+  turn = vec2(degrees.to_radians().cos(), degrees.to_radians().sin())
+  moved(markers, at => at.rotate(turn) + vec2(east, north))
+}
+
+// Moves each marker by up to `amount` along each axis.
+pub fn jittered(markers: [Marker], amount: F64, seed: Int) -> List<Marker> {
+  var rng = random.new(seed)
+  moved(markers, at => at + (vec2(rng.float(), rng.float()) - 0.5) * (2.0 * amount))
+}
