@@ -1,0 +1,103 @@
+// Predicts where each marker should be in the later survey.
+//
+// The drift alone isn't enough, since a small strain adds up to more than a flag's spacing over a
+// long runway. So the forecast works outward from the poles. A flag that's found close to where it
+// was expected becomes an anchor, and corrects the forecast for the flags beyond it.
+import vectors { vec2 }
+import ./drift { Drift }
+import ./geometry { Vector, distance }
+import ./layout { Layout }
+import ./lists { indexes_where, median }
+import ./pairing { Pairing }
+
+// The ellipse in which a marker is looked for. `along` and `across` are its radii in meters.
+pub data Target { center: Vector, direction: Vector, along: F64, across: F64 }
+
+// Returns 0 for a point at the center, and 1 for a point on the edge.
+pub fn Target.misfit(self, point: Vector) -> F64 {
+  offset = point - @center
+  vec2(@direction.dot(offset) / @along, @direction.cross(offset) / @across).length()
+}
+
+// This is over a half, so that a row that has slid halfway is paired and then found to be
+// ambiguous.
+const reach_in_spacings = 0.75
+
+// Sideways, a flag is looked for no more than halfway to the next row.
+const reach_in_clearances = 0.5
+
+// Flags that stand almost together still need room for a survey's errors.
+const min_reach_meters = 1.0
+
+// This is a quarter of a spacing, so an anchor fits three times better than the next flag would.
+const max_anchor_misfit = 1.0 / 3.0
+
+// The median of three anchors outvotes one that was replanted. An anchor that's several times as
+// far away as the nearest is on different ice, and has no vote.
+const voters = 3
+const max_voter_distance_ratio = 3.0
+
+// `leftovers` holds each anchor's movement beyond the drift.
+type Field { layout: Layout, drift: Drift, anchors: List<Size>, leftovers: Map<Size, Vector> }
+
+// Returns a target for each earlier marker. `poles` are the paired poles to start from.
+pub fn targets(pairing: Pairing, layout: Layout, drift: Drift, poles: [Size]) -> List<Target> {
+  require poles.size >= 2
+
+  sightings = indexes_where(pairing.after, marker => marker.is_flag())
+    .map(later => pairing.after[later].at.vector())
+  var field = Field { layout, drift, anchors: [], leftovers: Map() }
+  var waiting = layout.flags.map(flag => Waiting { flag, gap: F64.infinity() })
+  for pole in poles { field.add_anchor(pole, pairing.track(pole).to, edit waiting) }
+
+  while waiting.find_min_by(entry => entry.gap) is some(next) {
+    flag = waiting.remove(next).flag
+    target = field.target(flag)
+    close = sightings.filter(point => target.misfit(point) <= max_anchor_misfit)
+    if close.min_by(point => target.misfit(point)) is some(found) {
+      field.add_anchor(flag, found, edit waiting)
+    }
+  }
+
+  List.filled_by(layout.points.size, marker => field.target(marker))
+}
+
+// A flag that hasn't been looked for yet, and its distance to the nearest anchor.
+data Waiting { flag: Size, gap: F64 }
+
+fn Field.add_anchor(edit self, marker: Size, found: Vector, edit waiting: [Waiting]) {
+  from = @layout.points[marker]
+  @anchors.push(marker)
+  @leftovers[marker] = found - @drift.carry(from)
+  for edit entry in waiting {
+    entry.gap = min(entry.gap, distance(from, @layout.points[entry.flag]))
+  }
+}
+
+fn Field.target(self, marker: Size) -> Target {
+  center = @drift.carry(@layout.points[marker]) + @correction(marker)
+  place = @layout.places[marker] else {
+    radius = max(reach_in_clearances * @layout.clearances[marker], min_reach_meters)
+    return Target { center, direction: vec2(1.0, 0.0), along: radius, across: radius }
+  }
+
+  clearance = min(@layout.clearances[marker], @layout.usual_clearance)
+  Target {
+    center,
+    direction: @layout.rows[place.row].direction.rotate(@drift.turn),
+    along: max(reach_in_spacings * @layout.spacing(marker), min_reach_meters),
+    across: max(reach_in_clearances * clearance, min_reach_meters),
+  }
+}
+
+// Returns how the ice around a marker moved beyond the drift. The marker itself has no say.
+fn Field.correction(self, marker: Size) -> Vector {
+  here = @layout.points[marker]
+  near =
+    geometry.nearest(@layout.points, here, @anchors, voters + 1).filter(anchor => anchor != marker)
+  max_distance = max_voter_distance_ratio * distance(here, @layout.points[near[0]])
+  votes = near.first_items(voters)
+    .filter(anchor => distance(here, @layout.points[anchor]) <= max_distance)
+    .map(anchor => @leftovers.get(anchor) else panic("each anchor has a leftover"))
+  vec2(median(votes.map(vote => vote.x)), median(votes.map(vote => vote.y)))
+}

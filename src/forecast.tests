@@ -1,0 +1,32 @@
+import ./runways { drifted, moved, runway }
+import ./survey { Marker }
+
+fn targets_for(before: [Marker], after: [Marker]) -> List<Target> {
+  poles = Pairing.of_poles(before, after)
+  overall = drift.fit(poles.paired().map(pole => poles.track(pole)))
+  targets(poles, Layout.of(before), overall, poles.paired())
+}
+
+test "follows a stretch that adds up to more than a spacing" {
+  before = runway(flags: 60).filter(marker => marker.pole != 3 and marker.pole != 4)
+  after = drifted(moved(before, at => vec2(at.x * 1.03, at.y)), 400.0, -90.0, 25.0)
+  for index, target in targets_for(before, after) {
+    expect distance(target.center, after[index].at.vector()) < 2.0
+  }
+}
+
+test "a replanted flag doesn't lead the forecast astray" {
+  before = runway()
+  var after = copy before
+  after[5].at.east += 10_000
+  for index, target in targets_for(before, after) {
+    expect distance(target.center, before[index].at.vector()) < 0.001
+  }
+}
+
+test "a target reaches further along its row than across it" {
+  before = runway(spacing: 100.0)
+  target = targets_for(before, drifted(before, 0.0, 0.0, 90.0))[0]
+  expect target.misfit(vec2(0.0, 74.0)) < 1.0 < target.misfit(vec2(0.0, 76.0))
+  expect target.misfit(vec2(29.0, 0.0)) < 1.0 < target.misfit(vec2(31.0, 0.0))
+}
