@@ -85,7 +85,7 @@ fn Field.target(self, marker: Size) -> Target {
   Target {
     center,
     direction: @layout.rows[place.row].direction.rotate(@drift.turn),
-    along: max(reach_in_spacings * @layout.spacing(marker), min_reach_meters),
+    along: max(reach_in_spacings * @layout.spacing(place), min_reach_meters),
     across: max(reach_in_clearances * clearance, min_reach_meters),
   }
 }

@@ -5,7 +5,7 @@ import ./lists { indexes_where, median }
 import ./survey { Marker }
 
 // `flags` are indexes into the survey, in order along the row, and `direction` is a unit vector.
-pub data Row { flags: List<Size>, direction: Vector }
+pub data Row { flags: List<Size>, direction: Vector, usual_step: F64 }
 
 // Where a flag is in `Layout.rows`, and where it is in that row. Both count from 0.
 pub data Place { row: Size, position: Size }
@@ -70,12 +70,12 @@ fn nearest_others(points: [Vector], index: Size, among: [Size], count: Size) -> 
   geometry.nearest(points, points[index], among, count + 1).filter(other => other != index)
 }
 
-// Returns the distance to a flag's nearer neighbor in its row, or its clearance if it has no row.
-pub fn Layout.spacing(self, flag: Size) -> F64 {
-  place = @places[flag] else return @clearances[flag]
-  row = @rows[place.row].flags
-  beside = row[max(place.position - 1, 0)..min(place.position + 2, row.size)]
-  clearance(@points, flag, beside)
+// Returns the distance to a flag's nearer neighbor in its row. If there are gaps on both sides, it
+// returns the row's usual step, since flags may have been planted in them again.
+pub fn Layout.spacing(self, place: Place) -> F64 {
+  row = @rows[place.row]
+  beside = row.flags[max(place.position - 1, 0)..min(place.position + 2, row.flags.size)]
+  min(clearance(@points, row.flags[place.position], beside), row.usual_step)
 }
 
 // Finds straight chains of flags in every direction. They overlap, and include diagonals.
@@ -129,7 +129,8 @@ fn Layout.choose_rows(self, chains: [List<Size>]) -> List<Row> {
     if flags.size < min_row_size { continue }
     if flags[0] > flags[flags.size - 1] { flags.reverse() }
     for flag in flags { is_taken[flag] = true }
-    rows.push(Row { flags, direction: @span(flags).normalize_or_zero() })
+    steps = List.filled_by(flags.size - 1, first => @span(flags[first..first + 2]).length())
+    rows.push(Row { flags, direction: @span(flags).normalize_or_zero(), usual_step: median(steps) })
   }
 
   rows.sorted_by(row => row.flags[0])

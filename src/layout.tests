@@ -15,7 +15,7 @@ test "a row carries on past three lost flags and a crooked one" {
   markers[1].at.north = 8000
   markers.remove_range(4, 7)
   expect rows_of(markers) == [count_from(0, 9)]
-  expect Layout.of(markers).spacing(4) == 50.0
+  expect Layout.of(markers).spacing(Place { row: 0, position: 4 }) == 50.0
 }
 
 test "flags across the threshold form a row, and a lone flag is in none" {

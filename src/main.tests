@@ -10,14 +10,28 @@ fn run_on(before: Str, after: Str, options: Str = "") -> CommandResult {
 
 fn with_tool(scene: fn()) { scenarios.run(main, autostart: false, scene) }
 
-test "reports the drift and the rotation" with scenarios {
+test "reports the movement, the rows, and what's missing and new" with scenarios {
   with_tool(() => {
-    expect run_on("1,-50,0\n2,50,0\n", "2,30,-10\n1,30,90\n").stdout == """
+    before = "1,-100,0\n2,100,0\n,-50,0\n,0,0\n,50,0\n"
+    after = ",30,-10\n2,30,-60\n1,30,140\n,30,90\n7,0,0\n"
+    expect run_on(before, after).stdout == """
       Overall movement
         Drift     50.00 m toward 036.9 degrees (north-east)
         Rotation  90.000 degrees clockwise
 
-      Rows: none
+      Markers
+        Before  2 poles, 3 flags
+        After   3 poles, 2 flags
+        Paired  2 poles, 2 flags
+
+      Rows
+        row 1  3 flags  running east from line 4 to line 6
+
+      Missing markers
+        row 1 flag 2 (line 5)  expected at 30.00, 40.00
+
+      New markers
+        pole 7 (line 6 of the later survey)  at 0.00, 0.00
 
       """
   })

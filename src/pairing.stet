@@ -45,8 +45,18 @@ pub fn Pairing.paired(self) -> List<Size> {
   indexes_where(@partners, partner => partner is not none)
 }
 
+// Returns the indexes of the earlier markers that have none.
+pub fn Pairing.missing(self) -> List<Size> { indexes_where(@partners, partner => partner is none) }
+
+// Returns the indexes of the later markers that weren't in the earlier survey.
+pub fn Pairing.added(self) -> List<Size> { indexes_where(@owners, owner => owner is none) }
+
 // Where one marker stood in each survey.
 pub data Track { from: Vector, to: Vector }
+
+pub fn Pairing.tracks(self, markers: [Size]) -> List<Track> {
+  markers.map(marker => @track(marker))
+}
 
 pub fn Pairing.track(self, earlier: Size) -> Track {
   later = @partners[earlier] else panic("only a paired marker has a track")

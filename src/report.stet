@@ -3,11 +3,15 @@ import unicode
 import ./comparison { Comparison }
 import ./drift { Drift }
 import ./geometry { Vector }
+import ./survey { Marker }
 
 pub fn text(compared: Comparison) -> Text {
   [
     section("Overall movement", movement(compared.drift)),
+    section("Markers", count_lines(compared)),
     section("Rows", row_lines(compared)),
+    section("Missing markers", missing_lines(compared)),
+    section("New markers", added_lines(compared)),
   ].join("\n")
 }
 
@@ -20,6 +24,20 @@ fn section(title: Str, rows: [List<Text>]) -> Text {
 
 fn movement(drift: Drift) -> List<List<Text>> {
   [["Drift", shift_text(drift.shift)], ["Rotation", rotation_text(drift.clockwise_degrees())]]
+}
+
+fn count_lines(compared: Comparison) -> List<List<Text>> {
+  pairing = compared.pairing
+  [
+    ["Before", count_text(pairing.before)],
+    ["After", count_text(pairing.after)],
+    ["Paired", count_text(pairing.paired().map(marker => pairing.before[marker]))],
+  ]
+}
+
+fn count_text(markers: [Marker]) -> Text {
+  flags = markers.count(marker => marker.is_flag())
+  "{(markers.size - flags).with_noun("pole", "poles")}, {flags.with_noun("flag", "flags")}"
 }
 
 fn row_lines(compared: Comparison) -> List<List<Text>> {
@@ -35,6 +53,41 @@ fn row_lines(compared: Comparison) -> List<List<Text>> {
   }
 
   lines
+}
+
+fn missing_lines(compared: Comparison) -> List<List<Text>> {
+  compared.pairing.missing().map(marker => {
+    [name(compared, marker), "expected at {position_text(compared.targets[marker].center)}"]
+  })
+}
+
+fn added_lines(compared: Comparison) -> List<List<Text>> {
+  compared.pairing.added().map(later => {
+    marker = compared.pairing.after[later]
+    [
+      "{kind(marker)} (line {marker.line} of the later survey)",
+      "at {position_text(marker.at.vector())}",
+    ]
+  })
+}
+
+// Names a marker of the earlier survey.
+fn name(compared: Comparison, index: Size) -> Text {
+  marker = compared.pairing.before[index]
+  place = compared.layout.places[index] else return "{kind(marker)} (line {marker.line})"
+  "row {place.row + 1} flag {place.position + 1} (line {marker.line})"
+}
+
+fn kind(marker: Marker) -> Text {
+  if marker.pole is some(number) { "pole {number}" } else { "flag" }
+}
+
+fn position_text(at: Vector) -> Text { "{fixed(at.x, 2)}, {fixed(at.y, 2)}" }
+
+// Like `to_fixed`, but a number that rounds to zero has no sign.
+fn fixed(number: F64, places: u8) -> Text {
+  digits = number.abs().to_fixed(places)
+  if number < 0.0 and digits != (0.0).to_fixed(places) { "-{digits}" } else { digits }
 }
 
 fn shift_text(shift: Vector) -> Text {
