@@ -4,13 +4,15 @@ import ./forecast { Target }
 import ./layout { Layout }
 import ./matching
 import ./pairing { Pairing }
+import ./sliding { Ambiguity }
 import ./survey { Marker }
 
 // Markers are named by their indexes in the earlier survey.
 pub data Comparison {
   layout: Layout,
   pairing: Pairing,
-  targets: List<Target>,  // where each marker was looked for
+  targets: List<Target>,          // where each marker was looked for
+  ambiguities: List<Ambiguity?>,  // one for each row
   drift: Drift,
 }
 
@@ -26,9 +28,28 @@ pub fn compare(before: [Marker], after: [Marker]) -> Comparison {
   layout = Layout.of(before)
   targets = forecast.targets(pairing, layout, pole_drift, poles)
   matching.pair_flags(edit pairing, targets)
+  ambiguities = layout.rows.map(row => sliding.ambiguity(row, pairing, targets))
 
-  trusted = poles + pairing.paired().filter(marker => before[marker].is_flag())
-  Comparison { layout, pairing, targets, drift: drift.fit(pairing.tracks(trusted)) }
+  var compared = Comparison { layout, pairing, targets, ambiguities, drift: pole_drift }
+  trusted = poles + layout.flags.filter(flag => compared.is_surely_paired(flag))
+  compared.drift = drift.fit(pairing.tracks(trusted))
+  compared
+}
+
+pub fn Comparison.is_in_ambiguous_row(self, marker: Size) -> Bool {
+  @layout.places[marker] is some(place) and @ambiguities[place.row] is not none
+}
+
+// Whether a marker of the later survey stands where it could belong to an ambiguous row.
+pub fn Comparison.is_near_ambiguous_row(self, later: Size) -> Bool {
+  marker = @pairing.after[later]
+  marker.is_flag() and @layout.flags.any(flag => {
+    @is_in_ambiguous_row(flag) and @targets[flag].misfit(marker.at.vector()) < 1.0
+  })
+}
+
+fn Comparison.is_surely_paired(self, marker: Size) -> Bool {
+  @pairing.partners[marker] is not none and not @is_in_ambiguous_row(marker)
 }
 
 // Returns the paired poles that can be relied on. There are at least two.

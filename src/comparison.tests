@@ -20,6 +20,15 @@ fn is_truly_paired(compared: Comparison) -> Bool {
   )
 }
 
+fn ambiguous_rows(compared: Comparison) -> List<Bool> {
+  compared.ambiguities.map(ambiguity => ambiguity is not none)
+}
+
+// Moves the markers whose indexes are from `first` up to `end`, by so many meters.
+fn nudged(markers: [Marker], first: Int, end: Int, east: F64, north: F64) -> List<Marker> {
+  markers[..first] + drifted(markers[first..end], east, north, 0.0) + markers[end..]
+}
+
 type FlagIndex = Int where 0 <= it < 60
 type Permille = Int where -20 <= it <= 20
 
@@ -33,12 +42,12 @@ test "finds the true pairs despite drift, stretch, noise and losses" (
   planted = jittered(runway(2, 30, spacing, width), 0.5, seed)
   stretched = moved(planted, at => vec2(at.x * (1.0 + F64(stretch) / 1000.0), at.y))
   after = jittered(drifted(stretched, 730.0, -410.0, F64(degrees)), 0.05, seed + 1)
-  expect is_truly_paired(
-    compare(
-      shuffled(without(planted, lost[..2]), seed),
-      shuffled(without(after, lost[2..]), seed + 1),
-    )
+  compared = compare(
+    shuffled(without(planted, lost[..2]), seed),
+    shuffled(without(after, lost[2..]), seed + 1),
   )
+
+  expect is_truly_paired(compared) and not ambiguous_rows(compared).has(true)
 }
 
 test "a flag moved from one end of a row to the other is missing and new" {
@@ -83,4 +92,50 @@ test "a pole that's far from its place doesn't spoil the pairing" {
 
 test "surveys in different units are refused" {
   expect compare(runway(), moved(runway(), at => at / 0.3048)) fails :poles_disagree
+}
+
+type HalfASpacing = Int where 18 <= it <= 32
+
+test "a row that has slid about half a spacing is ambiguous, and the other isn't" (
+  meters: HalfASpacing,
+  is_backward: Bool,
+  lost: [FlagIndex; 4],
+  degrees: u16,
+  seed: u16,
+) {
+  before = runway(flags: 30)
+  slid = nudged(before, 30, 60, F64(if is_backward { -meters } else { meters }), 0.0)
+  after = jittered(drifted(without(slid, lost), 100.0, 200.0, F64(degrees)), 0.3, seed)
+  expect ambiguous_rows(compare(before, after)) == [false, true]
+}
+
+test "a short row can be ambiguous, and so can one that has lost every other flag" {
+  short = runway(rows: 1, flags: 3)
+  expect ambiguous_rows(compare(short, nudged(short, 0, 3, 25.0, 0.0))) == [true]
+  long = runway(rows: 1)
+  thinned = without(nudged(long, 0, 12, 25.0, 0.0), [1, 3, 5, 7, 9, 11])
+  expect ambiguous_rows(compare(long, thinned)) == [true]
+}
+
+test "a row that has slid under a third of a spacing is paired" {
+  before = runway()
+  compared = compare(before, nudged(before, 12, 24, F64(each(-16..=16)), 0.0))
+  expect is_truly_paired(compared) and ambiguous_rows(compared) == [false, false]
+}
+
+test "a row is ambiguous if its last few flags have slid halfway" {
+  before = runway(flags: 30)
+  expect ambiguous_rows(compare(before, nudged(before, 26, 30, 25.0, 0.0))) == [true, false]
+}
+
+test "one flag that's replanted halfway doesn't make its row ambiguous" {
+  before = runway()
+  flag = each(0..12)
+  compared = compare(before, nudged(before, flag, flag + 1, each(-25.0, 25.0), 0.0))
+  expect ambiguous_rows(compared) == [false, false]
+}
+
+test "an ambiguous row has no say in the drift" {
+  before = runway()
+  expect compare(before, nudged(before, 0, 12, 25.0, 0.0)).drift.shift.length() < 1e-6
 }

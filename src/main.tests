@@ -27,6 +27,8 @@ test "reports the movement, the rows, and what's missing and new" with scenarios
       Rows
         row 1  3 flags  running east from line 4 to line 6
 
+      Ambiguous rows: none
+
       Missing markers
         row 1 flag 2 (line 5)  expected at 30.00, 40.00
 
@@ -34,6 +36,21 @@ test "reports the movement, the rows, and what's missing and new" with scenarios
         pole 7 (line 6 of the later survey)  at 0.00, 0.00
 
       """
+  })
+}
+
+test "an ambiguous row is reported, and so is the doubt about what's missing" with scenarios {
+  with_tool(() => {
+    poles = "1,0,60\n2,200,60\n"
+    output = run_on("{poles},0,0\n,50,0\n,100,0\n", "{poles},76,0\n,126,0\n,176,0\n,26,0\n").stdout
+    expect output.contains("""
+      Ambiguous rows
+        row 1  flags are 26.00 m from their expected places as paired, and 24.00 m if slid by one
+               identify flag 1 by hand; until then the row isn't measured
+
+      """)
+    expect run_on("{poles},0,0\n,50,0\n,100,0\n", "{poles},74,0\n,124,0\n").stdout
+      .contains("row 1 flag 1 (line 4)  expected at 0.00, 0.00  uncertain: its row is ambiguous\n")
   })
 }
 

@@ -2,7 +2,7 @@
 import unicode
 import ./comparison { Comparison }
 import ./drift { Drift }
-import ./geometry { Vector }
+import ./geometry { Vector, meters }
 import ./survey { Marker }
 
 pub fn text(compared: Comparison) -> Text {
@@ -10,6 +10,7 @@ pub fn text(compared: Comparison) -> Text {
     section("Overall movement", movement(compared.drift)),
     section("Markers", count_lines(compared)),
     section("Rows", row_lines(compared)),
+    section("Ambiguous rows", ambiguity_lines(compared)),
     section("Missing markers", missing_lines(compared)),
     section("New markers", added_lines(compared)),
   ].join("\n")
@@ -55,9 +56,32 @@ fn row_lines(compared: Comparison) -> List<List<Text>> {
   lines
 }
 
+fn ambiguity_lines(compared: Comparison) -> List<List<Text>> {
+  var lines = List<List<Text>>()
+  for index, ambiguity in compared.ambiguities {
+    fits = ambiguity?.fits else continue
+    kept = meters(fits.sum(fit => fit.kept) / fits.size).to_fixed(2)
+    slid = meters(fits.sum(fit => fit.slid) / fits.size).to_fixed(2)
+    lines.push([
+      "row {index + 1}",
+      "flags are {kept} m from their expected places as paired, and {slid} m if slid by one",
+    ])
+    lines.push([
+      "",
+      "identify flag {fits[0].position + 1} by hand; until then the row isn't measured",
+    ])
+  }
+
+  lines
+}
+
 fn missing_lines(compared: Comparison) -> List<List<Text>> {
   compared.pairing.missing().map(marker => {
-    [name(compared, marker), "expected at {position_text(compared.targets[marker].center)}"]
+    [
+      name(compared, marker),
+      "expected at {position_text(compared.targets[marker].center)}",
+      doubt_text(compared.is_in_ambiguous_row(marker)),
+    ]
   })
 }
 
@@ -67,8 +91,13 @@ fn added_lines(compared: Comparison) -> List<List<Text>> {
     [
       "{kind(marker)} (line {marker.line} of the later survey)",
       "at {position_text(marker.at.vector())}",
+      doubt_text(compared.is_near_ambiguous_row(later)),
     ]
   })
+}
+
+fn doubt_text(is_ambiguous: Bool) -> Text {
+  if is_ambiguous { "uncertain: its row is ambiguous" } else { "" }
 }
 
 // Names a marker of the earlier survey.
