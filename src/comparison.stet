@@ -1,7 +1,10 @@
 // Runs each stage of the comparison in turn.
+import ./alignment { Stray }
 import ./drift { Drift }
 import ./forecast { Target }
+import ./geometry
 import ./layout { Layout }
+import ./limits { Limits }
 import ./matching
 import ./pairing { Pairing }
 import ./sliding { Ambiguity }
@@ -13,6 +16,7 @@ pub data Comparison {
   pairing: Pairing,
   targets: List<Target>,          // where each marker was looked for
   ambiguities: List<Ambiguity?>,  // one for each row
+  strays: List<Stray> = [],
   drift: Drift,
 }
 
@@ -21,7 +25,7 @@ pub table Refusal | message: Str {
   poles_disagree  | "the distances between the poles don't agree: check their numbers and the units"
 }
 
-pub fn compare(before: [Marker], after: [Marker]) -> Comparison {
+pub fn compare(before: [Marker], after: [Marker], limits: Limits = Limits {}) -> Comparison {
   var pairing = Pairing.of_poles(before, after)
   poles = steady_poles(pairing)
   pole_drift = drift.fit(pairing.tracks(poles))
@@ -31,7 +35,8 @@ pub fn compare(before: [Marker], after: [Marker]) -> Comparison {
   ambiguities = layout.rows.map(row => sliding.ambiguity(row, pairing, targets))
 
   var compared = Comparison { layout, pairing, targets, ambiguities, drift: pole_drift }
-  trusted = poles + layout.flags.filter(flag => compared.is_surely_paired(flag))
+  compared.strays = compared.stray_flags(limits) + compared.stray_poles(poles)
+  trusted = compared.trusted_markers()
   compared.drift = drift.fit(pairing.tracks(trusted))
   compared
 }
@@ -48,8 +53,28 @@ pub fn Comparison.is_near_ambiguous_row(self, later: Size) -> Bool {
   })
 }
 
-fn Comparison.is_surely_paired(self, marker: Size) -> Bool {
-  @pairing.partners[marker] is not none and not @is_in_ambiguous_row(marker)
+fn Comparison.stray_flags(self, limits: Limits) -> List<Stray> {
+  @layout.rows
+    .filter(row => not @is_in_ambiguous_row(row.flags[0]))
+    .flat_map(row => alignment.strays(row, @pairing, @drift, geometry.meters(limits.offset.units)))
+}
+
+fn Comparison.stray_poles(self, steady: [Size]) -> List<Stray> {
+  @pairing.paired()
+    .filter(marker => not @pairing.before[marker].is_flag() and not steady.has(marker))
+    .map(marker => Stray {
+      marker,
+      offset: @pairing.track(marker).to - @targets[marker].center,
+      is_replanted: true,
+    })
+}
+
+// Returns the markers whose movement is known to be the ice's.
+fn Comparison.trusted_markers(self) -> List<Size> {
+  @pairing.paired().filter(marker => {
+    not @is_in_ambiguous_row(marker)
+      and not @strays.any(stray => stray.marker == marker and stray.is_replanted)
+  })
 }
 
 // Returns the paired poles that can be relied on. There are at least two.

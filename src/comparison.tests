@@ -1,6 +1,6 @@
 import random
 import vectors { vec2 }
-import ./runways { add_marker, drifted, jittered, moved, runway }
+import ./runways { add_marker, drifted, jittered, moved, nudged, runway }
 
 fn without(markers: [Marker], lines: [Int]) -> List<Marker> {
   markers.filter(marker => not lines.has(marker.line))
@@ -22,11 +22,6 @@ fn is_truly_paired(compared: Comparison) -> Bool {
 
 fn ambiguous_rows(compared: Comparison) -> List<Bool> {
   compared.ambiguities.map(ambiguity => ambiguity is not none)
-}
-
-// Moves the markers whose indexes are from `first` up to `end`, by so many meters.
-fn nudged(markers: [Marker], first: Int, end: Int, east: F64, north: F64) -> List<Marker> {
-  markers[..first] + drifted(markers[first..end], east, north, 0.0) + markers[end..]
 }
 
 type FlagIndex = Int where 0 <= it < 60

@@ -3,17 +3,21 @@ import cli
 import io
 import system
 import ./comparison
+import ./limits { Limits, Offset }
 import ./report
 import ./survey { Marker }
 
 // Compares two surveys of a runway's markers. Each is a CSV file with the columns pole, east and
 // north, in meters. For a flag, leave pole blank.
 data Options {
-  before: cli.File,  // the earlier survey
-  after: cli.File,   // the later survey
+  before: cli.File,                   // the earlier survey
+  after: cli.File,                    // the later survey
+  offset: Offset = Limits {}.offset,  // how far a flag may move out of line
 }
 
-Options is cli.Cli { before as "BEFORE", after as "AFTER" }
+Options is cli.Cli {
+  before as "BEFORE", after as "AFTER", offset as "--offset METERS"
+}
 
 // The ways that a run can fail. Each one holds the message for the user.
 type Failure = bad_input(Text) | read_failed(Text) | write_failed(Text)
@@ -28,7 +32,10 @@ fn read_survey(file: cli.File) -> List<Marker> {
 fn run(options: Options) {
   before = read_survey(options.before)
   after = read_survey(options.after)
-  compared = comparison.compare(before, after) catch e { fail Failure.bad_input(e.message) }
+  compared = comparison.compare(before, after, Limits { offset: options.offset }) catch e {
+    fail Failure.bad_input(e.message)
+  }
+
   output = report.text(compared)
   io.with_stdout(print => print(output)) catch e {
     fail Failure.write_failed("the output is incomplete: {e.text()}")

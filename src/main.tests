@@ -35,6 +35,8 @@ test "reports the movement, the rows, and what's missing and new" with scenarios
       New markers
         pole 7 (line 6 of the later survey)  at 0.00, 0.00
 
+      Out of line: none
+
       """
   })
 }
@@ -51,6 +53,18 @@ test "an ambiguous row is reported, and so is the doubt about what's missing" wi
       """)
     expect run_on("{poles},0,0\n,50,0\n,100,0\n", "{poles},74,0\n,124,0\n").stdout
       .contains("row 1 flag 1 (line 4)  expected at 0.00, 0.00  uncertain: its row is ambiguous\n")
+  })
+}
+
+test "a flag is out of line if it moved further than --offset" with scenarios {
+  with_tool(() => {
+    before = "1,0,60\n2,200,60\n,0,0\n,50,0\n,100,0\n"
+    after = before.replace(",50,0", ",50,-2")
+    expect run_on(before, after).stdout.contains(
+      "Out of line\n  row 1 flag 2 (line 5)  2.00 m south  at 50.00, -2.00  probably replanted\n"
+    )
+    expect run_on(before, after, "--offset 2.5").stdout.contains("Out of line: none\n")
+    expect run_on(before, after, "--offset 0").exit_code == 2
   })
 }
 

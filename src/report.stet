@@ -13,6 +13,7 @@ pub fn text(compared: Comparison) -> Text {
     section("Ambiguous rows", ambiguity_lines(compared)),
     section("Missing markers", missing_lines(compared)),
     section("New markers", added_lines(compared)),
+    section("Out of line", stray_lines(compared)),
   ].join("\n")
 }
 
@@ -98,6 +99,15 @@ fn added_lines(compared: Comparison) -> List<List<Text>> {
 
 fn doubt_text(is_ambiguous: Bool) -> Text {
   if is_ambiguous { "uncertain: its row is ambiguous" } else { "" }
+}
+
+fn stray_lines(compared: Comparison) -> List<List<Text>> {
+  compared.strays.map(stray => [
+    name(compared, stray.marker),
+    "{stray.offset.length().to_fixed(2)} m {compass_point(stray.offset)}",
+    "at {position_text(compared.pairing.track(stray.marker).to)}",
+    if stray.is_replanted { "probably replanted" } else { "the row bends here" },
+  ])
 }
 
 // Names a marker of the earlier survey.

@@ -53,3 +53,8 @@ pub fn jittered(markers: [Marker], amount: F64, seed: Int) -> List<Marker> {
   var rng = random.new(seed)
   moved(markers, at => at + (vec2(rng.float(), rng.float()) - 0.5) * (2.0 * amount))
 }
+
+// Moves the markers whose indexes are from `first` up to `end`, by so many meters.
+pub fn nudged(markers: [Marker], first: Int, end: Int, east: F64, north: F64) -> List<Marker> {
+  markers[..first] + drifted(markers[first..end], east, north, 0.0) + markers[end..]
+}

@@ -1,0 +1,91 @@
+// Finds flags that have moved out of line with the rest of their row.
+import vectors { vec2 }
+import ./drift { Drift }
+import ./geometry { Vector, distance }
+import ./layout { Row }
+import ./lists { median }
+import ./pairing { Pairing }
+
+// A marker that moved by `offset` more than it should have. It's taken to be replanted if its
+// neighbors didn't move with it. Otherwise the row itself is bent or broken there.
+pub data Stray { marker: Size, offset: Vector, is_replanted: Bool }
+
+// A flag is compared with this many on each side, so that two in a row can be found replanted.
+const side_count = 2
+
+// Returns the row's paired flags that are out of line by more than `limit` meters.
+pub fn strays(row: Row, pairing: Pairing, drift: Drift, limit: F64) -> List<Stray> {
+  flags = row.flags.filter(flag => pairing.partners[flag] is not none)
+  if flags.size < 3 { return [] }  // Two flags are always in line.
+
+  tracks = pairing.tracks(flags)
+  var stations: List<F64> = [0.0]
+  for i in 1..tracks.size {
+    stations.push(stations[i - 1] + distance(tracks[i - 1].from, tracks[i].from))
+  }
+
+  direction = row.direction.rotate(drift.turn)
+  forward = tracks.map(track => direction.dot(drift.leftover(track)))
+  along = without_trend(stations, forward)
+  across = without_trend(stations, tracks.map(track => direction.cross(drift.leftover(track))))
+
+  var found = List<Stray>()
+  for i, marker in flags {
+    // A steady stretch can make a replanted flag's neighbors stand out, and taking the trend away
+    // can do the same to the edge of a stretched zone. A real jump shows either way.
+    jump_along = smaller(jump_between(along, i), jump_between(forward, i))
+    jump = vec2(jump_along, jump_among(across, i))
+    if jump.length() > limit {
+      found.push(Stray { marker, offset: jump.rotate(direction), is_replanted: true })
+    } else if across[i].abs() > limit {
+      found.push(Stray {
+        marker,
+        offset: direction.perpendicular() * across[i],
+        is_replanted: false,
+      })
+    }
+  }
+
+  found
+}
+
+fn smaller(a: F64, b: F64) -> F64 {
+  if a.abs() < b.abs() { a } else { b }
+}
+
+// Compares a value with as many on its left as on its right. So a step isn't a jump, and nor is an
+// end of the row that has pulled away. Those are left to be reported as strain.
+fn jump_between(values: [F64], i: Size) -> F64 {
+  side = min(side_count, min(i, values.size - 1 - i))
+  values[i] - median(values[i - side..i + side + 1])
+}
+
+// Compares a value with the nearest ones, even if they're all on one side.
+fn jump_among(values: [F64], i: Size) -> F64 {
+  count = min(2 * side_count + 1, values.size)
+  first = (i - side_count).clamp(0, values.size - count)
+  values[i] - median(values[first..first + count])
+}
+
+// Takes away the straight line that most of the values follow. `stations` must be rising.
+fn without_trend(stations: [F64], values: [F64]) -> List<F64> {
+  // With three values, a line through any two would do, and could blame the wrong one.
+  slope = if values.size > 3 { repeated_median_slope(stations, values) } else { 0.0 }
+  level = List.filled_by(values.size, i => values[i] - slope * stations[i])
+  middle = median(level)
+  level.map(value => value - middle)
+}
+
+// This is Siegel's estimate, which holds until half of the values are off the line.
+fn repeated_median_slope(stations: [F64], values: [F64]) -> F64 {
+  median(List.filled_by(values.size, i => {
+    var slopes = List<F64>()
+    for j in 0..values.size {
+      if j != i {
+        slopes.push((values[j] - values[i]) / (stations[j] - stations[i]))
+      }
+    }
+
+    median(slopes)
+  }))
+}

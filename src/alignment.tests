@@ -1,0 +1,64 @@
+import ./comparison
+import ./limits { Limits }
+import ./runways { drifted, jittered, moved, nudged, runway }
+import ./survey { Marker }
+
+// Returns each stray marker, and whether it's taken to be replanted.
+fn strays_in(before: [Marker], after: [Marker], limits: Limits = Limits {}) -> List<(Size, Bool)> {
+  comparison.compare(before, drifted(after, 300.0, -120.0, 33.0), limits).strays
+    .map(stray => (stray.marker, stray.is_replanted))
+}
+
+test "finds just the flag that moved sideways, wherever it is in a row of any size" {
+  flags = each(3, 4, 5, 12)
+  flag = each(0..flags)
+  before = runway(flags: flags)
+  after = nudged(before, flag, flag + 1, 0.0, each(-1.5, 12.0))
+  expect strays_in(before, after) == [(Size(flag), true)]
+}
+
+test "says how far and which way it moved" {
+  before = runway()
+  strays =
+    comparison.compare(before, drifted(nudged(before, 5, 6, 3.0, 4.0), 0.0, 0.0, 90.0)).strays
+  expect strays.size == 1 and distance(strays[0].offset, vec2(-4.0, 3.0)) < 0.01
+}
+
+test "finds a flag that was replanted along a stretching row" {
+  before = runway()
+  stretched = moved(before, at => vec2(at.x * 1.03, at.y))
+  flag = each(1..11)
+  after = nudged(stretched, flag, flag + 1, each(-8.0, 8.0), 0.0)
+  expect strays_in(before, after) == [(Size(flag), true)]
+}
+
+test "two flags that moved together are replanted, but three are a bend in the row" {
+  before = runway()
+  expect strays_in(before, nudged(before, 4, 6, 0.0, 3.0)) == [(4, true), (5, true)]
+  expect strays_in(before, nudged(before, 4, 7, 0.0, 3.0)) == [(4, false), (5, false), (6, false)]
+}
+
+test "a crack or a stretched zone puts no flag out of line" {
+  before = runway()
+  edge = F64(each(0..12)) * 50.0 + 25.0
+  cracked = moved(before, at => if at.x > edge { at + vec2(6.0, 0.0) } else { at })
+  stretched = moved(before, at => at + vec2(0.06 * max(at.x - edge, 0.0), 0.0))
+  expect strays_in(before, cracked).is_empty() and strays_in(before, stretched).is_empty()
+}
+
+test "a row that was crooked all along has no strays" (seed: u16) {
+  before = jittered(runway(), 3.0, seed)
+  expect strays_in(before, jittered(before, 0.05, seed + 1)).is_empty()
+}
+
+test "the limit can be changed" {
+  before = runway()
+  after = nudged(before, 5, 6, 0.0, 0.6)
+  expect strays_in(before, after).is_empty()
+  expect strays_in(before, after, Limits { offset: 0.5 }) == [(5, true)]
+}
+
+test "a pole that's far from its place is listed" {
+  before = runway()
+  expect strays_in(before, nudged(before, 24, 25, -900.0, 0.0)) == [(24, true)]
+}
