@@ -78,14 +78,18 @@ fn without_trend(stations: [F64], values: [F64]) -> List<F64> {
 
 // This is Siegel's estimate, which holds until half of the values are off the line.
 fn repeated_median_slope(stations: [F64], values: [F64]) -> F64 {
-  median(List.filled_by(values.size, i => {
+  // Between flags that stand close together, a slope is mostly survey error.
+  min_run = (stations[stations.size - 1] - stations[0]) / 10.0
+  var medians = List<F64>()
+  for i in 0..values.size {
     var slopes = List<F64>()
     for j in 0..values.size {
-      if j != i {
-        slopes.push((values[j] - values[i]) / (stations[j] - stations[i]))
-      }
+      run = stations[j] - stations[i]
+      if run.abs() >= min_run { slopes.push((values[j] - values[i]) / run) }
     }
 
-    median(slopes)
-  }))
+    medians.push(median(slopes))
+  }
+
+  median(medians)
 }

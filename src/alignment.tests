@@ -1,6 +1,6 @@
 import ./comparison
 import ./limits { Limits }
-import ./runways { drifted, jittered, moved, nudged, runway }
+import ./runways { add_marker, drifted, jittered, moved, nudged, runway }
 import ./survey { Marker }
 
 // Returns each stray marker, and whether it's taken to be replanted.
@@ -49,6 +49,12 @@ test "a crack or a stretched zone puts no flag out of line" {
 test "a row that was crooked all along has no strays" (seed: u16) {
   before = jittered(runway(), 3.0, seed)
   expect strays_in(before, jittered(before, 0.05, seed + 1)).is_empty()
+}
+
+test "flags that stand almost together don't tilt their row's line" {
+  var before = runway(flags: 5)
+  for step in [0.001, 0.002, 0.003] { add_marker(edit before, step, step) }
+  expect comparison.compare(before, drifted(before, 0.0, 0.0, 0.74)).strays.is_empty()
 }
 
 test "the limit can be changed" {

@@ -6,8 +6,10 @@ import ./geometry
 import ./layout { Layout }
 import ./limits { Limits }
 import ./matching
+import ./neighbors
 import ./pairing { Pairing }
 import ./sliding { Ambiguity }
+import ./strain { Link, Stretch }
 import ./survey { Marker }
 
 // Markers are named by their indexes in the earlier survey.
@@ -17,6 +19,8 @@ pub data Comparison {
   targets: List<Target>,          // where each marker was looked for
   ambiguities: List<Ambiguity?>,  // one for each row
   strays: List<Stray> = [],
+  links: List<Link> = [],
+  stretches: List<Stretch> = [],
   drift: Drift,
 }
 
@@ -38,6 +42,8 @@ pub fn compare(before: [Marker], after: [Marker], limits: Limits = Limits {}) ->
   compared.strays = compared.stray_flags(limits) + compared.stray_poles(poles)
   trusted = compared.trusted_markers()
   compared.drift = drift.fit(pairing.tracks(trusted))
+  compared.links = neighbors.among(trusted, layout).map(ends => strain.measure(pairing, ends))
+  compared.stretches = strain.unusual_stretches(compared.links, limits)
   compared
 }
 

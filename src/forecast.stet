@@ -54,7 +54,9 @@ pub fn targets(pairing: Pairing, layout: Layout, drift: Drift, poles: [Size]) ->
     flag = waiting.remove(next).flag
     target = field.target(flag)
     close = sightings.filter(point => target.misfit(point) <= max_anchor_misfit)
-    if close.min_by(point => target.misfit(point)) is some(found) {
+
+    // This goes by distance, since a long, thin target can favor a flag that's further away.
+    if close.min_by(point => distance(target.center, point)) is some(found) {
       field.add_anchor(flag, found, edit waiting)
     }
   }

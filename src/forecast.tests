@@ -1,4 +1,4 @@
-import ./runways { drifted, moved, runway }
+import ./runways { add_marker, drifted, moved, runway }
 import ./survey { Marker }
 
 fn targets_for(before: [Marker], after: [Marker]) -> List<Target> {
@@ -29,4 +29,16 @@ test "a target reaches further along its row than across it" {
   target = targets_for(before, drifted(before, 0.0, 0.0, 90.0))[0]
   expect target.misfit(vec2(0.0, 74.0)) < 1.0 < target.misfit(vec2(0.0, 76.0))
   expect target.misfit(vec2(29.0, 0.0)) < 1.0 < target.misfit(vec2(31.0, 0.0))
+}
+
+test "a flag with a long, thin target doesn't anchor on the flag beside it" {
+  var before = runway(flags: 5)
+  for (x, y) in [(-6959, -2637), (-6970, 10), (-6959, 19407), (-175, 2), (-6970, 8)] {
+    add_marker(edit before, F64(x), F64(y))
+  }
+
+  after = drifted(before, 0.0, 0.0, 28.58)
+  for index, target in targets_for(before, after) {
+    expect distance(target.center, after[index].at.vector()) < 0.1
+  }
 }

@@ -15,6 +15,21 @@ pub fn coordinate_of(meters: F64) -> Coordinate? {
   Coordinate.of(try (meters * 1000.0).round().to_int())
 }
 
+pub type Length = Int where 0 <= it <= 3 * max_millimeters
+
+// Returns the distance in millimeters, rounded down.
+pub fn Point.length_to(self, other: Point) -> Length {
+  (east, north) = (i128(other.east - @east), i128(other.north - @north))
+  square = east * east + north * north
+  var low: Length = 0, high: Length = 3 * max_millimeters
+  while high - low > 1 {
+    middle = (low + high) / 2
+    if i128(middle) * middle <= square { low = middle } else { high = middle }
+  }
+
+  low
+}
+
 pub fn meters(millimeters: Int) -> F64 { F64(millimeters) / 1000.0 }
 
 pub fn Point.vector(self) -> Vector { vec2(meters(@east), meters(@north)) }
@@ -45,6 +60,13 @@ pub fn nearest(points: [Vector], target: Vector, among: [Size], count: Size) -> 
 expect coordinate_of(1.2346) == 1235
 expect coordinate_of(-0.0004) == 0
 expect coordinate_of(100_000_000.001) is none
+
+expect Point { east: 1, north: 1 }.length_to(Point { east: -2, north: 5 }) == 5
+
+expect Point { east: -max_millimeters, north: -max_millimeters }.length_to(Point {
+  east: max_millimeters,
+  north: max_millimeters,
+}) == 282_842_712_474
 
 test "nearest agrees with sorting" (offsets: List<i8>, count: u8) {
   points = offsets.map(x => vec2(F64(x), 0.0))

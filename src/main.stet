@@ -3,20 +3,26 @@ import cli
 import io
 import system
 import ./comparison
-import ./limits { Limits, Offset }
+import ./limits { Limits, Noise, Offset, Percent }
 import ./report
 import ./survey { Marker }
 
 // Compares two surveys of a runway's markers. Each is a CSV file with the columns pole, east and
 // north, in meters. For a flag, leave pole blank.
 data Options {
-  before: cli.File,                   // the earlier survey
-  after: cli.File,                    // the later survey
-  offset: Offset = Limits {}.offset,  // how far a flag may move out of line
+  before: cli.File,                    // the earlier survey
+  after: cli.File,                     // the later survey
+  offset: Offset = Limits {}.offset,   // how far a flag may move out of line
+  strain: Percent = Limits {}.strain,  // how much a length may change, on top of the noise
+  noise: Noise = Limits {}.noise,      // how much a length may change from survey error alone
 }
 
 Options is cli.Cli {
-  before as "BEFORE", after as "AFTER", offset as "--offset METERS"
+  before as "BEFORE",
+  after as "AFTER",
+  offset as "--offset METERS",
+  strain as "--strain PERCENT",
+  noise as "--noise METERS"
 }
 
 // The ways that a run can fail. Each one holds the message for the user.
@@ -32,10 +38,8 @@ fn read_survey(file: cli.File) -> List<Marker> {
 fn run(options: Options) {
   before = read_survey(options.before)
   after = read_survey(options.after)
-  compared = comparison.compare(before, after, Limits { offset: options.offset }) catch e {
-    fail Failure.bad_input(e.message)
-  }
-
+  chosen = Limits { offset: options.offset, strain: options.strain, noise: options.noise }
+  compared = comparison.compare(before, after, chosen) catch e { fail Failure.bad_input(e.message) }
   output = report.text(compared)
   io.with_stdout(print => print(output)) catch e {
     fail Failure.write_failed("the output is incomplete: {e.text()}")

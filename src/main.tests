@@ -19,6 +19,10 @@ test "reports the movement, the rows, and what's missing and new" with scenarios
         Drift     50.00 m toward 036.9 degrees (north-east)
         Rotation  90.000 degrees clockwise
 
+      Local stretching
+        Along the rows  +0.00%, the median of 1 length
+        Elsewhere       +0.00%, the median of 2 lengths
+
       Markers
         Before  2 poles, 3 flags
         After   3 poles, 2 flags
@@ -36,6 +40,8 @@ test "reports the movement, the rows, and what's missing and new" with scenarios
         pole 7 (line 6 of the later survey)  at 0.00, 0.00
 
       Out of line: none
+
+      Unusual strain: none
 
       """
   })
@@ -65,6 +71,23 @@ test "a flag is out of line if it moved further than --offset" with scenarios {
     )
     expect run_on(before, after, "--offset 2.5").stdout.contains("Out of line: none\n")
     expect run_on(before, after, "--offset 0").exit_code == 2
+  })
+}
+
+test "strain is unusual if it's over --strain and --noise together" with scenarios {
+  with_tool(() => {
+    before = "1,-50,0\n,0,0\n,50,0\n,100,0\n2,150,0\n"
+    after = "1,-50,0\n,0,0\n,49.7,0\n,99,0\n2,149,0\n"
+    expect run_on(before, after).stdout.ends_with("""
+      Unusual strain
+        row 1 flag 1 (line 3) to row 1 flag 3 (line 5)
+          squeezed 1.00 m in 100.00 m (-1.00%), most just after row 1 flag 2 (line 4) (-1.40%)
+          from 0.00, 0.00 to 99.00, 0.00
+
+      """)
+    expect run_on(before, after, "--strain 1 --noise 0.199").stdout.contains("squeezed 0.70 m")
+    expect run_on(before, after, "--strain 1 --noise 0.2").stdout.ends_with("strain: none\n")
+    expect run_on(before, after, "--noise 0").exit_code == 2
   })
 }
 

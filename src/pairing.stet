@@ -59,6 +59,10 @@ pub fn Pairing.tracks(self, markers: [Size]) -> List<Track> {
 }
 
 pub fn Pairing.track(self, earlier: Size) -> Track {
-  later = @partners[earlier] else panic("only a paired marker has a track")
-  Track { from: @before[earlier].at.vector(), to: @after[later].at.vector() }
+  Track { from: @before[earlier].at.vector(), to: @later(earlier).at.vector() }
+}
+
+// Returns a paired marker as the later survey found it.
+pub fn Pairing.later(self, earlier: Size) -> Marker {
+  @after[@partners[earlier] else panic("the marker is paired")]
 }

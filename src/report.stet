@@ -3,17 +3,24 @@ import unicode
 import ./comparison { Comparison }
 import ./drift { Drift }
 import ./geometry { Vector, meters }
+import ./lists { median }
+import ./strain { Link, Stretch }
 import ./survey { Marker }
 
 pub fn text(compared: Comparison) -> Text {
   [
     section("Overall movement", movement(compared.drift)),
+    section("Local stretching", stretching_lines(compared.links)),
     section("Markers", count_lines(compared)),
     section("Rows", row_lines(compared)),
     section("Ambiguous rows", ambiguity_lines(compared)),
     section("Missing markers", missing_lines(compared)),
     section("New markers", added_lines(compared)),
     section("Out of line", stray_lines(compared)),
+    section(
+      "Unusual strain",
+      compared.stretches.flat_map(stretch => stretch_lines(compared, stretch)),
+    ),
   ].join("\n")
 }
 
@@ -26,6 +33,19 @@ fn section(title: Str, rows: [List<Text>]) -> Text {
 
 fn movement(drift: Drift) -> List<List<Text>> {
   [["Drift", shift_text(drift.shift)], ["Rotation", rotation_text(drift.clockwise_degrees())]]
+}
+
+fn stretching_lines(links: [Link]) -> List<List<Text>> {
+  [
+    ["Along the rows", typical_strain_text(links.filter(link => link.ends.row is not none))],
+    ["Elsewhere", typical_strain_text(links.filter(link => link.ends.row is none))],
+  ]
+}
+
+fn typical_strain_text(links: [Link]) -> Text {
+  if links.is_empty() { return "nothing to measure" }
+  typical = median(links.map(link => link.percent()))
+  "{signed(typical, 2)}%, the median of {links.size.with_noun("length", "lengths")}"
 }
 
 fn count_lines(compared: Comparison) -> List<List<Text>> {
@@ -110,6 +130,25 @@ fn stray_lines(compared: Comparison) -> List<List<Text>> {
   ])
 }
 
+fn stretch_lines(compared: Comparison, stretch: Stretch) -> List<List<Text>> {
+  links = stretch.links
+  (first, last) = (links[0].ends.first, links[links.size - 1].ends.second)
+  change = meters(links.sum(link => link.change()))
+  length = meters(links.sum(link => link.before))
+  var amount = if change > 0.0 { "stretched" } else { "squeezed" }
+  amount += " {fixed(change.abs(), 2)} m in {fixed(length, 2)} m ({signed(100.0 * change / length, 2)}%)"
+  if links.size > 1 and links.max_by(link => link.percent().abs()) is some(worst) {
+    amount += ", most just after {name(compared, worst.ends.first)} ({signed(worst.percent(), 2)}%)"
+  }
+
+  (from, to) = (compared.pairing.track(first).to, compared.pairing.track(last).to)
+  [
+    ["{name(compared, first)} to {name(compared, last)}"],
+    ["  {amount}"],
+    ["  from {position_text(from)} to {position_text(to)}"],
+  ]
+}
+
 // Names a marker of the earlier survey.
 fn name(compared: Comparison, index: Size) -> Text {
   marker = compared.pairing.before[index]
@@ -127,6 +166,11 @@ fn position_text(at: Vector) -> Text { "{fixed(at.x, 2)}, {fixed(at.y, 2)}" }
 fn fixed(number: F64, places: u8) -> Text {
   digits = number.abs().to_fixed(places)
   if number < 0.0 and digits != (0.0).to_fixed(places) { "-{digits}" } else { digits }
+}
+
+fn signed(number: F64, places: u8) -> Text {
+  digits = fixed(number, places)
+  if digits.starts_with("-") { digits } else { "+{digits}" }
 }
 
 fn shift_text(shift: Vector) -> Text {

@@ -1,0 +1,53 @@
+// Measures how the distances between neighbors changed. Each length is taken within one survey, so
+// the fitted drift plays no part, and an error in that fit can't show up as strain.
+import ./geometry { Length }
+import ./limits { Limits }
+import ./neighbors { Neighbors }
+import ./pairing { Pairing }
+
+// The distance between two neighbors in each survey, in millimeters.
+pub data Link { ends: Neighbors, before: Length, after: Length }
+
+pub fn measure(pairing: Pairing, ends: Neighbors) -> Link {
+  Link {
+    ends,
+    before: pairing.before[ends.first].at.length_to(pairing.before[ends.second].at),
+    after: pairing.later(ends.first).at.length_to(pairing.later(ends.second).at),
+  }
+}
+
+pub fn Link.change(self) -> Int { @after - @before }
+
+// The change as a percentage. No two markers of a survey coincide, so `before` isn't 0.
+pub fn Link.percent(self) -> F64 { 100.0 * F64(@change()) / F64(@before) }
+
+// Whether the change is over the strain limit even after allowing for the surveys' errors.
+pub fn Link.is_unusual(self, limits: Limits) -> Bool {
+  beyond_noise = i128(@change().abs()) - limits.noise.units
+  beyond_noise * 1_000_000 > i128(@before) * limits.strain.units
+}
+
+// Links that follow one another along a row, and either all grew or all shrank. A link that isn't
+// along a row is a stretch by itself.
+pub data Stretch { links: List<Link> }
+
+pub fn unusual_stretches(links: [Link], limits: Limits) -> List<Stretch> {
+  var stretches = List<Stretch>()
+  for link in links {
+    if not link.is_unusual(limits) { continue }
+    if stretches.last()?.links.last() is some(previous) and link.continues(previous) {
+      stretches[stretches.size - 1].links.push(link)
+    } else {
+      stretches.push(Stretch { links: [link] })
+    }
+  }
+
+  stretches
+}
+
+fn Link.continues(self, previous: Link) -> Bool {
+  @ends.row is not none
+    and @ends.row == previous.ends.row
+    and @ends.first == previous.ends.second
+    and @change().sign() == previous.change().sign()
+}

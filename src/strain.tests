@@ -1,0 +1,90 @@
+import vectors { vec2 }
+import ./comparison
+import ./runways { add_marker, drifted, jittered, moved, nudged, runway }
+import ./survey { Marker }
+
+// Returns the first and the last marker of each stretch.
+fn stretches_in(before: [Marker], after: [Marker]) -> List<(Size, Size)> {
+  comparison.compare(before, drifted(after, -250.0, 610.0, 12.0)).stretches.map(stretch => {
+    (stretch.links[0].ends.first, stretch.links[stretch.links.size - 1].ends.second)
+  })
+}
+
+test "the limit is 0.2% plus 0.1 m, in either direction" {
+  ends = Neighbors { first: 0, second: 1, row: none }
+  expect not Link { ends, before: 50_000, after: each(49_800, 50_200) }.is_unusual(Limits {})
+  expect Link { ends, before: 50_000, after: each(49_799, 50_201) }.is_unusual(Limits {})
+}
+
+const strictest = Limits { strain: 0, noise: 0.01 }
+
+test "shifting and rotating any markers at all gives no strain" (
+  spots: List<(i16, i16)>,
+  in_millimeters: Bool,
+  east: i32,
+  north: i32,
+  hundredths: u16,
+) {
+  scale = if in_millimeters { 0.001 } else { 1.0 }
+  var before = runway(flags: 5)
+  for (x, y) in spots {
+    at = vec2(F64(x), F64(y)) * scale
+    if before.all(marker => marker.at != runways.point(at)) { add_marker(edit before, at.x, at.y) }
+  }
+
+  after = drifted(before, F64(east) / 100.0, F64(north) / 100.0, F64(hundredths) / 100.0)
+  compared = comparison.compare(before, after, strictest)
+  expect compared.stretches.is_empty() and compared.strays.is_empty()
+  expect compared.pairing.missing().is_empty() and not compared.links.is_empty()
+}
+
+test "a stretched zone is one stretch in each row" {
+  before = runway()
+  after = moved(before, at => at + vec2(0.01 * (at.x - 200.0).clamp(0.0, 150.0), 0.0))
+  expect stretches_in(before, after) == [(4, 7), (16, 19)]
+}
+
+test "stretching and squeezing are kept apart" {
+  before = runway(rows: 1)
+  after = moved(before, at => at + vec2(0.01 * max(100.0 - (at.x - 300.0).abs(), 0.0), 0.0))
+  expect stretches_in(before, after) == [(4, 6), (6, 8)]
+}
+
+test "a crack is found wherever it crosses the runway" {
+  before = runway()
+  flag = Size(each(0..11))
+  edge = F64(flag) * 50.0 + 25.0
+  opening = each(0.3, 5.0, 15.0)
+  after = moved(before, at => if at.x > edge { at + vec2(opening, 0.0) } else { at })
+  expect stretches_in(before, after) == [(flag, flag + 1), (flag + 12, flag + 13)]
+}
+
+test "a crack is found across a lost flag" {
+  before = runway(rows: 1)
+  var after = moved(before, at => if at.x > 225.0 { at + vec2(1.0, 0.0) } else { at })
+  _ = after.remove(5)
+  expect stretches_in(before, after) == [(4, 6)]
+}
+
+test "a crack down the middle is found between the rows" {
+  before = runway(flags: 3)
+  after = moved(before, at => if at.y > 30.0 { at + vec2(0.0, 1.0) } else { at })
+  expect stretches_in(before, after) == [(0, 3), (1, 4), (2, 5)]
+}
+
+test "a replanted flag isn't strain" {
+  before = runway()
+  flag = each(1..11)
+  (east, north) = each((6.0, 0.0), (0.0, 6.0), (-3.0, -3.0))
+  expect stretches_in(before, nudged(before, flag, flag + 1, east, north)).is_empty()
+}
+
+test "a survey's errors aren't strain" (seed: u16) {
+  expect stretches_in(jittered(runway(), 0.03, seed), jittered(runway(), 0.03, seed + 1)).is_empty()
+}
+
+test "nothing is measured to an ambiguous row" {
+  before = runway()
+  links = comparison.compare(before, nudged(before, 0, 12, 25.0, 0.0)).links
+  expect links.size >= 11 and links.all(link => link.ends.first >= 12 and link.ends.second >= 12)
+}
