@@ -14,6 +14,7 @@ import ./survey { Marker }
 
 // Markers are named by their indexes in the earlier survey.
 pub data Comparison {
+  limits: Limits,
   layout: Layout,
   pairing: Pairing,
   targets: List<Target>,          // where each marker was looked for
@@ -38,8 +39,8 @@ pub fn compare(before: [Marker], after: [Marker], limits: Limits = Limits {}) ->
   matching.pair_flags(edit pairing, targets)
   ambiguities = layout.rows.map(row => sliding.ambiguity(row, pairing, targets))
 
-  var compared = Comparison { layout, pairing, targets, ambiguities, drift: pole_drift }
-  compared.strays = compared.stray_flags(limits) + compared.stray_poles(poles)
+  var compared = Comparison { limits, layout, pairing, targets, ambiguities, drift: pole_drift }
+  compared.strays = compared.stray_flags() + compared.stray_poles(poles)
   trusted = compared.trusted_markers()
   compared.drift = drift.fit(pairing.tracks(trusted))
   compared.links = neighbors.among(trusted, layout).map(ends => strain.measure(pairing, ends))
@@ -59,10 +60,10 @@ pub fn Comparison.is_near_ambiguous_row(self, later: Size) -> Bool {
   })
 }
 
-fn Comparison.stray_flags(self, limits: Limits) -> List<Stray> {
+fn Comparison.stray_flags(self) -> List<Stray> {
   @layout.rows
     .filter(row => not @is_in_ambiguous_row(row.flags[0]))
-    .flat_map(row => alignment.strays(row, @pairing, @drift, geometry.meters(limits.offset.units)))
+    .flat_map(row => alignment.strays(row, @pairing, @drift, geometry.meters(@limits.offset.units)))
 }
 
 fn Comparison.stray_poles(self, steady: [Size]) -> List<Stray> {

@@ -6,23 +6,28 @@ import ./comparison
 import ./limits { Limits, Noise, Offset, Percent }
 import ./report
 import ./survey { Marker }
+import ./tables
 
 // Compares two surveys of a runway's markers. Each is a CSV file with the columns pole, east and
 // north, in meters. For a flag, leave pole blank.
 data Options {
-  before: cli.File,                    // the earlier survey
-  after: cli.File,                     // the later survey
-  offset: Offset = Limits {}.offset,   // how far a flag may move out of line
+  before: cli.File,  // the earlier survey
+  after: cli.File,  // the later survey
+  offset: Offset = Limits {}.offset,  // how far a flag may move out of line
   strain: Percent = Limits {}.strain,  // how much a length may change, on top of the noise
-  noise: Noise = Limits {}.noise,      // how much a length may change from survey error alone
+  noise: Noise = Limits {}.noise,  // how much a length may change from survey error alone
+  show: View = :report,  // the report, or a CSV of every pair or every measured length
 }
+
+type View = report | pairs | lengths
 
 Options is cli.Cli {
   before as "BEFORE",
   after as "AFTER",
   offset as "--offset METERS",
   strain as "--strain PERCENT",
-  noise as "--noise METERS"
+  noise as "--noise METERS",
+  show as "--show"
 }
 
 // The ways that a run can fail. Each one holds the message for the user.
@@ -40,7 +45,12 @@ fn run(options: Options) {
   after = read_survey(options.after)
   chosen = Limits { offset: options.offset, strain: options.strain, noise: options.noise }
   compared = comparison.compare(before, after, chosen) catch e { fail Failure.bad_input(e.message) }
-  output = report.text(compared)
+  output = match options.show {
+    :report => report.text(compared)
+    :pairs => tables.pairs(compared)
+    :lengths => tables.lengths(compared)
+  }
+
   io.with_stdout(print => print(output)) catch e {
     fail Failure.write_failed("the output is incomplete: {e.text()}")
   }

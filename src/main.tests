@@ -91,6 +91,53 @@ test "strain is unusual if it's over --strain and --noise together" with scenari
   })
 }
 
+test "--show pairs accounts for every marker" with scenarios {
+  with_tool(() => {
+    before = "1,0,60\n2,200,60\n,0,0\n,50,0\n,100,0\n,150,0\n"
+    after = "1,10,60\n2,210,60\n,10,0\n,60,-2\n,110,0\n,500,500\n"
+    expect run_on(before, after, "--show pairs").stdout == pairs_header + """
+      paired,1,,,2,0.000,60.000,2,10.000,60.000,0.000,0.000
+      paired,2,,,3,200.000,60.000,3,210.000,60.000,0.000,0.000
+      paired,,1,1,4,0.000,0.000,4,10.000,0.000,0.000,0.000
+      replanted,,1,2,5,50.000,0.000,5,60.000,-2.000,0.000,-2.000
+      paired,,1,3,6,100.000,0.000,6,110.000,0.000,0.000,0.000
+      missing,,1,4,7,150.000,0.000,,,,,
+      new,,,,,,,7,500.000,500.000,,
+
+      """
+  })
+}
+
+const pairs_header = "status,pole,row,flag,before_line,before_east,before_north,"
+  + "after_line,after_east,after_north,local_east,local_north\n"
+
+test "--show pairs marks what's in doubt" with scenarios {
+  with_tool(() => {
+    poles = "1,0,60\n2,200,60\n"
+    before = "{poles},0,0\n,50,0\n,100,0\n"
+    expect run_on(before, "{poles},74,0\n,124,0\n", "--show pairs").stdout.contains(
+      "\nmaybe missing,,1,1,4,0.000,0.000,,,,,\nambiguous,,1,2,5,50.000,0.000,4,74.000,0.000,,\n"
+    )
+    expect run_on(before, "{poles},24,0\n,74,0\n,124,0\n,-26,0\n", "--show pairs").stdout
+      .ends_with("\nmaybe new,,,,,,,7,-26.000,0.000,,\n")
+  })
+}
+
+test "--show lengths has every length that was measured" with scenarios {
+  with_tool(() => {
+    before = "1,-50,0\n,0,0\n,50,0\n,100,0\n2,150,0\n"
+    after = "1,-50,0\n,0,0\n,49.9,0\n,99,0\n2,149,0\n"
+    expect run_on(before, after, "--show lengths").stdout == """
+      from_line,to_line,row,before,after,change,percent,unusual
+      3,4,1,50.000,49.900,-0.100,-0.200,no
+      4,5,1,50.000,49.100,-0.900,-1.800,yes
+      2,3,,50.000,50.000,0.000,0.000,no
+      5,6,,50.000,50.000,0.000,0.000,no
+
+      """
+  })
+}
+
 test "one shared pole isn't enough" with scenarios {
   with_tool(() => {
     expect run_on("1,0,0\n2,9,0\n", "1,0,0\n3,9,0\n") == CommandResult {

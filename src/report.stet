@@ -163,7 +163,7 @@ fn kind(marker: Marker) -> Text {
 fn position_text(at: Vector) -> Text { "{fixed(at.x, 2)}, {fixed(at.y, 2)}" }
 
 // Like `to_fixed`, but a number that rounds to zero has no sign.
-fn fixed(number: F64, places: u8) -> Text {
+pub fn fixed(number: F64, places: u8) -> Text {
   digits = number.abs().to_fixed(places)
   if number < 0.0 and digits != (0.0).to_fixed(places) { "-{digits}" } else { digits }
 }
