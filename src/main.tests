@@ -163,3 +163,16 @@ test "a missing file or operand exits with 2" with scenarios {
     expect run_command("x").exit_code == 2
   })
 }
+
+const example_before: [u8] = embed "../example/2025.csv"
+const example_after: [u8] = embed "../example/2026.csv"
+const example_report: [u8] = embed "../example/report.txt"
+
+// The example was made with two lost flags, a new one, one replanted 3.2 m out of line, a zone that
+// stretched by 1.38 m, and an apron row that slid 19 m of its 40 m spacing.
+test "the example gives its report" with scenarios {
+  files: [(Str, [u8]); 2] = [("2025.csv", example_before), ("2026.csv", example_after)]
+  scenarios.run(main, autostart: false, files: files, () => {
+    expect run_command("2025.csv 2026.csv").stdout.bytes == example_report
+  })
+}

@@ -1,0 +1,48 @@
+#!/usr/bin/env python3
+"""Runs the built program on 4,000 flags, many times what a runway has, and checks every pair."""
+import csv
+import math
+import os
+import random
+import subprocess
+
+FLAGS_PER_ROW = 2000
+rng = random.Random(1)
+
+markers = [("1", -50, -20), ("2", -50, 80)]
+markers += [("", 50 * i + rng.gauss(0, 0.3), y) for y in (0, 60) for i in range(FLAGS_PER_ROW)]
+kept = [index for index, (pole, _, _) in enumerate(markers) if pole or rng.random() > 0.02]
+rng.shuffle(kept)
+
+
+def carried(pole, x, y):
+    # The stretch is under the limit, but adds up to two spacings by the far end.
+    x *= 1.001
+    cos, sin = math.cos(0.3), math.sin(0.3)
+    return pole, x * cos - y * sin + 400, x * sin + y * cos - 900
+
+
+def save(name, survey):
+    with open(name, "w") as file:
+        file.write("pole,east,north\n")
+        file.writelines("%s,%.3f,%.3f\n" % marker for marker in survey)
+
+
+def run(*options):
+    command = [os.environ["PROGRAM"], "before.csv", "after.csv", *options]
+    return subprocess.run(command, check=True, stdout=subprocess.PIPE, text=True).stdout
+
+
+save("before.csv", markers)
+save("after.csv", [carried(*markers[index]) for index in kept])
+
+after_lines = {index: str(position + 2) for position, index in enumerate(kept)}
+pairs = list(csv.DictReader(run("--show", "pairs").splitlines()))
+assert len(pairs) == len(markers)
+for index, pair in enumerate(pairs):
+    expected = ("paired", after_lines[index]) if index in after_lines else ("missing", "")
+    assert (pair["status"], pair["after_line"]) == expected, pair
+
+report = run()
+for line in ["Ambiguous rows: none", "Out of line: none", "Unusual strain: none", "rows  +0.10%"]:
+    assert line in report, line
