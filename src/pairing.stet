@@ -11,6 +11,27 @@ pub type Pairing {
   pub readonly partners: List<Size?>,
   pub readonly owners: List<Size?>,
 }
+  claim @partners.size == @before.size and @owners.size == @after.size
+
+  // The two lists mirror each other, so the pairing is one to one.
+  claim every earlier, partner in @partners {
+    if partner is some(later) { later < @owners.size and @owners[later] == earlier }
+  }
+  claim every later, owner in @owners {
+    if owner is some(earlier) { earlier < @partners.size and @partners[earlier] == later }
+  }
+
+  // A pole pairs only with its own number, and a flag only with a flag.
+  claim every earlier, partner in @partners {
+    if partner is some(later) { @before[earlier].pole == @after[later].pole }
+  }
+
+// The harm that those claims rule out: one marker being taken for two.
+pub proof fn no_marker_is_shared(pairing: Pairing, a: Size, b: Size) {
+  require a < pairing.before.size, b < pairing.before.size, a != b
+
+  claim pairing.partners[a] is none or pairing.partners[a] != pairing.partners[b]
+}
 
 // Pairs each pole with the one that has its number, and leaves the flags unpaired.
 pub fn Pairing.of_poles(before: [Marker], after: [Marker]) -> Pairing {
@@ -33,6 +54,16 @@ pub fn Pairing.of_poles(before: [Marker], after: [Marker]) -> Pairing {
 
 // Gives an unpaired earlier marker a partner. Returns the marker that this displaces, if any.
 pub fn Pairing.join(edit self, earlier: Size, later: Size) -> Size? {
+  require @partners[earlier] is none, @before[earlier].pole == @after[later].pole
+
+  claim identical(@before, old @before) and identical(@after, old @after)
+  claim @partners[earlier] == later and result == (old @owners)[later]
+  claim every other in 0..@partners.size {
+    if other != earlier {
+      @partners[other] == if result == other { none } else { (old @partners)[other] }
+    }
+  }
+
   displaced = @owners[later]
   if displaced is some(owner) { @partners[owner] = none }
   @partners[earlier] = later
@@ -46,10 +77,18 @@ pub fn Pairing.paired(self) -> List<Size> {
 }
 
 // Returns the indexes of the earlier markers that have none.
-pub fn Pairing.missing(self) -> List<Size> { indexes_where(@partners, partner => partner is none) }
+pub fn Pairing.missing(self) -> List<Size> {
+  claim every earlier in 0..@before.size { result.has(earlier) == (@partners[earlier] is none) }
+
+  indexes_where(@partners, partner => partner is none)
+}
 
 // Returns the indexes of the later markers that weren't in the earlier survey.
-pub fn Pairing.added(self) -> List<Size> { indexes_where(@owners, owner => owner is none) }
+pub fn Pairing.added(self) -> List<Size> {
+  claim every later in 0..@after.size { result.has(later) == (@owners[later] is none) }
+
+  indexes_where(@owners, owner => owner is none)
+}
 
 // Where one marker stood in each survey.
 pub data Track { from: Vector, to: Vector }

@@ -48,6 +48,15 @@ fn millimeters_between(a: Vector, b: Vector) -> Size {
 
 // Returns the whole row if its slide is a close call, or else the first part whose slide is.
 fn find_close_call(fits: [Fit]) -> Ambiguity? {
+  // A slide that leaves the flags at most twice as far out is reported, and no other is.
+  claim if not fits.is_empty() and total_slid(fits) <= 2 * total_kept(fits) { result is not none }
+  claim if result is some(found) {
+    not found.fits.is_empty() and total_slid(found.fits) <= 2 * total_kept(found.fits)
+  }
+
+  // The harm: trusting a pairing when sliding it would bring every flag at least as close.
+  claim if not fits.is_empty() and fits.all(fit => fit.slid <= fit.kept) { result is not none }
+
   if fits.is_empty() { return none }
   if is_close_call(fits) { return Ambiguity { fits: copy fits } }
   for end in part_size..=fits.size {
@@ -59,3 +68,6 @@ fn find_close_call(fits: [Fit]) -> Ambiguity? {
 }
 
 fn is_close_call(fits: [Fit]) -> Bool { fits.sum(fit => fit.slid) <= 2 * fits.sum(fit => fit.kept) }
+
+spec fn total_kept(fits: [Fit]) -> Int { fits.sum(fit => fit.kept) }
+spec fn total_slid(fits: [Fit]) -> Int { fits.sum(fit => fit.slid) }
