@@ -19,15 +19,28 @@ pub type Length = Int where 0 <= it <= 3 * max_millimeters
 
 // Returns the distance in millimeters, rounded down.
 pub fn Point.length_to(self, other: Point) -> Length {
+  claim is_root(result, squared_distance(self, other))
+
   (east, north) = (i128(other.east - @east), i128(other.north - @north))
   square = east * east + north * north
   var low: Length = 0, high: Length = 3 * max_millimeters
   while high - low > 1 {
+    invariant low < high and low * low <= square < high * high
+
     middle = (low + high) / 2
     if i128(middle) * middle <= square { low = middle } else { high = middle }
   }
 
   low
+}
+
+pub spec fn squared_distance(a: Point, b: Point) -> Int {
+  (b.east - a.east) * (b.east - a.east) + (b.north - a.north) * (b.north - a.north)
+}
+
+// Whether `root` is the square root of `square`, rounded down.
+pub spec fn is_root(root: Int, square: Int) -> Bool {
+  0 <= root and root * root <= square < (root + 1) * (root + 1)
 }
 
 pub fn meters(millimeters: Int) -> F64 { F64(millimeters) / 1000.0 }

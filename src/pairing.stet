@@ -103,5 +103,7 @@ pub fn Pairing.track(self, earlier: Size) -> Track {
 
 // Returns a paired marker as the later survey found it.
 pub fn Pairing.later(self, earlier: Size) -> Marker {
+  claim @partners[earlier] is some(later) and result == @after[later]
+
   @after[@partners[earlier] else panic("the marker is paired")]
 }

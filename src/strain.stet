@@ -1,19 +1,38 @@
 // Measures how the distances between neighbors changed. Each length is taken within one survey, so
 // the fitted drift plays no part, and an error in that fit can't show up as strain.
-import ./geometry { Length }
+import ./geometry { Length, is_root, squared_distance }
 import ./limits { Limits }
 import ./neighbors { Neighbors }
 import ./pairing { Pairing }
+import ./rigid { Motion }
 
 // The distance between two neighbors in each survey, in millimeters.
 pub data Link { ends: Neighbors, before: Length, after: Length }
 
 pub fn measure(pairing: Pairing, ends: Neighbors) -> Link {
-  Link {
-    ends,
-    before: pairing.before[ends.first].at.length_to(pairing.before[ends.second].at),
-    after: pairing.later(ends.first).at.length_to(pairing.later(ends.second).at),
+  spec a = pairing.before[ends.first].at
+  spec b = pairing.before[ends.second].at
+  spec a2 = pairing.later(ends.first).at
+  spec b2 = pairing.later(ends.second).at
+  claim is_root(result.before, squared_distance(a, b))
+  claim is_root(result.after, squared_distance(a2, b2))
+
+  // If the two markers were only shifted and rotated, no limits at all will call that strain.
+  claim every motion: Motion {
+    if motion.takes(a, a2) and motion.takes(b, b2) {
+      every limits: Limits { not result.is_unusual(limits) }
+    }
   }
+
+  before = pairing.before[ends.first].at.length_to(pairing.before[ends.second].at)
+  after = pairing.later(ends.first).at.length_to(pairing.later(ends.second).at)
+  prove every motion: Motion {
+    if motion.takes(a, a2) and motion.takes(b, b2) { (after - before).abs() <= 3 }
+  } by {
+    rigid.keeps_length(motion, a, b, a2, b2, before, after)
+  }
+
+  Link { ends, before, after }
 }
 
 pub fn Link.change(self) -> Int { @after - @before }
@@ -23,6 +42,10 @@ pub fn Link.percent(self) -> F64 { 100.0 * F64(@change()) / F64(@before) }
 
 // Whether the change is over the strain limit even after allowing for the surveys' errors.
 pub fn Link.is_unusual(self, limits: Limits) -> Bool {
+  claim result
+    == ((@after - @before).abs() * 1_000_000
+      > limits.noise.units * 1_000_000 + @before * limits.strain.units)
+
   beyond_noise = i128(@change().abs()) - limits.noise.units
   beyond_noise * 1_000_000 > i128(@before) * limits.strain.units
 }
@@ -32,8 +55,14 @@ pub fn Link.is_unusual(self, limits: Limits) -> Bool {
 pub data Stretch { links: List<Link> }
 
 pub fn unusual_stretches(links: [Link], limits: Limits) -> List<Stretch> {
+  // Every unusual link is reported, once, and no other is.
+  claim result.flat_map(stretch => stretch.links) == links.filter(link => link.is_unusual(limits))
+
   var stretches = List<Stretch>()
-  for link in links {
+  for at, link in links {
+    invariant stretches.flat_map(stretch => stretch.links)
+      == links[..at].filter(link => link.is_unusual(limits))
+
     if not link.is_unusual(limits) { continue }
     if stretches.last()?.links.last() is some(previous) and link.continues(previous) {
       stretches[stretches.size - 1].links.push(link)
