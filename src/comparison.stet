@@ -10,7 +10,7 @@ import ./neighbors
 import ./pairing { Pairing }
 import ./sliding { Ambiguity }
 import ./strain { Link, Stretch }
-import ./survey { Marker }
+import ./survey { Marker, has_distinct_poles }
 
 // Markers are named by their indexes in the earlier survey.
 pub data Comparison {
@@ -31,6 +31,12 @@ pub table Refusal | message: Str {
 }
 
 pub fn compare(before: [Marker], after: [Marker], limits: Limits = Limits {}) -> Comparison {
+  claim if succeeds {
+    result.pairing.before == before and result.pairing.after == after
+  }
+
+  claim if succeeds and has_distinct_poles(before) { result.pairing.has_poles_paired(before.size) }
+
   var pairing = Pairing.of_poles(before, after)
   poles = steady_poles(pairing)
   pole_drift = drift.fit(pairing.tracks(poles))

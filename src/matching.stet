@@ -13,9 +13,17 @@ const missing_misfit = 1.0
 const min_raise = 0.0001
 
 pub fn pair_flags(edit pairing: Pairing, targets: [Target]) {
+  claim only_flags_changed(old pairing, pairing)
+
   candidates =
     List.filled_by(targets.size, earlier => candidates_for(pairing, earlier, targets[earlier]))
   hold_auction(edit pairing, candidates)
+}
+
+pub spec fn only_flags_changed(was: Pairing, now: Pairing) -> Bool {
+  now.before == was.before and now.after == was.after and every earlier, marker in was.before {
+    marker.pole is none or now.partners[earlier] == was.partners[earlier]
+  }
 }
 
 fn candidates_for(pairing: Pairing, earlier: Size, target: Target) -> List<Candidate> {
@@ -33,9 +41,21 @@ fn candidates_for(pairing: Pairing, earlier: Size, target: Target) -> List<Candi
 // price is least, and raises that price until its second choice would do as well. Whoever it
 // displaces bids again. Prices only rise, and nobody bids on one over 1, so the auction ends.
 fn hold_auction(edit pairing: Pairing, candidates: [List<Candidate>]) {
+  require candidates.size == pairing.before.size
+  require every earlier, choices in candidates {
+    choices.is_empty() or pairing.before[earlier].is_flag()
+  }
+
+  claim only_flags_changed(old pairing, pairing)
+
   var prices = List.filled(pairing.after.size, 0.0)
   var bidders = indexes_where(candidates, choices => not choices.is_empty())
   while bidders.pop() is some(bidder) {
+    invariant only_flags_changed(old pairing, pairing)
+    invariant every waiting in bidders {
+      waiting < pairing.before.size and pairing.before[waiting].pole is none
+    }
+
     bid = best_bid(candidates[bidder], prices) else continue
     prices[bid.later] += bid.raise
     if pairing.join(bidder, bid.later) is some(displaced) { bidders.push(displaced) }

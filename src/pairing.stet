@@ -1,7 +1,7 @@
 // Records which marker of the earlier survey is which marker of the later one.
 import ./geometry { Vector }
 import ./lists { indexes_where }
-import ./survey { Marker }
+import ./survey { Marker, has_distinct_poles }
 
 // Markers are named by their indexes in `before` and `after`. `partners` has an entry for each
 // earlier marker, and `owners` has one for each later marker.
@@ -35,6 +35,9 @@ pub proof fn no_marker_is_shared(pairing: Pairing, a: Size, b: Size) {
 
 // Pairs each pole with the one that has its number, and leaves the flags unpaired.
 pub fn Pairing.of_poles(before: [Marker], after: [Marker]) -> Pairing {
+  claim result.before == before and result.after == after
+  claim if has_distinct_poles(before) { result.has_poles_paired(before.size) }
+
   var pairing = Pairing {
     before: copy before,
     after: copy after,
@@ -43,6 +46,10 @@ pub fn Pairing.of_poles(before: [Marker], after: [Marker]) -> Pairing {
   }
 
   for earlier, marker in before {
+    invariant pairing.before == before and pairing.after == after
+    invariant every rest in earlier..before.size { pairing.partners[rest] is none }
+    invariant if has_distinct_poles(before) { pairing.has_poles_paired(earlier) }
+
     if marker.is_flag() { continue }
     if after.find_where(other => other.pole == marker.pole) is some(later) {
       _ = pairing.join(earlier, later)
@@ -50,6 +57,18 @@ pub fn Pairing.of_poles(before: [Marker], after: [Marker]) -> Pairing {
   }
 
   pairing
+}
+
+// Whether each pole among the first `count` earlier markers is paired, if its number was found
+// again.
+pub spec fn Pairing.has_poles_paired(self, count: Int) -> Bool {
+  every earlier, marker in @before {
+    if earlier < count
+        and marker.pole is not none
+        and any other in @after { other.pole == marker.pole } {
+      @partners[earlier] is not none
+    }
+  }
 }
 
 // Gives an unpaired earlier marker a partner. Returns the marker that this displaces, if any.

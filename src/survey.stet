@@ -7,6 +7,12 @@ pub data Marker { pole: u64?, at: Point, line: Int }
 
 pub fn Marker.is_flag(self) -> Bool { @pole is none }
 
+pub spec fn has_distinct_poles(markers: [Marker]) -> Bool {
+  every i, marker in markers {
+    every j in 0..i { marker.pole is none or marker.pole != markers[j].pole }
+  }
+}
+
 pub data BadSurvey { line: Int, problem: Problem }
 
 pub type Problem =
@@ -30,6 +36,8 @@ pub fn Problem.message(self) -> Text {
 
 // Returns the markers in the file's order. No two have the same number or the same position.
 pub fn parse(text: Str) -> List<Marker> {
+  claim if succeeds { has_distinct_poles(result) }
+
   markers = read_markers(text) catch csv.ParseError(e) {
     fail BadSurvey { line: e.line, problem: :not_csv(e.kind) }
   }
@@ -76,8 +84,15 @@ fn read_cell(reader: csv.Reader, column: Str) -> Text {
 }
 
 fn refuse_repeats(markers: [Marker]) {
+  claim if succeeds { has_distinct_poles(markers) }
+
   var pole_lines = Map<u64, Int>(), position_lines = Map<Point, Int>()
-  for marker in markers {
+  for at, marker in markers {
+    invariant has_distinct_poles(markers[..at])
+    invariant every seen in markers[..at] {
+      if seen.pole is some(number) { pole_lines.has(number) }
+    }
+
     if marker.pole is some(number) {
       if pole_lines.get(number) is some(first_line) {
         fail BadSurvey { line: marker.line, problem: :repeated_pole(first_line) }
