@@ -18,11 +18,11 @@ Rows
 
 Ambiguous rows
   row 3  flags are 18.98 m from their expected places as paired, and 21.08 m if slid by one
-         identify flag 1 by hand; until then the row isn't measured
+         not measured; to settle it, number one of flags 1 to 5 in both surveys
 
 Missing markers
-  row 1 flag 4 (line 8)    expected at 4296.40, 7475.69
-  row 2 flag 15 (line 35)  expected at 5101.33, 7839.38
+  row 1 flag 4 (line 8)    expected at 4296.45, 7475.69
+  row 2 flag 15 (line 35)  expected at 5101.26, 7839.38
 
 New markers
   flag (line 20 of the later survey)  at 4702.20, 7530.72

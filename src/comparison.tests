@@ -104,6 +104,40 @@ test "a row that has slid about half a spacing is ambiguous, and the other isn't
   expect ambiguous_rows(compare(before, after)) == [false, true]
 }
 
+test "one replanted flag can't settle an ambiguous row" {
+  (rows, spacing, width) = each((2, 50.0, 60.0), (2, 150.0, 45.0), (1, 50.0, 60.0))
+  before = runway(rows, 20, spacing, width)
+  slid = nudged(before, 0, 20, each(0.4, 0.6) * spacing, 0.0)
+  flag = each(0..20)
+  after = nudged(slid, flag, flag + 1, each(-0.5, -0.2, 0.2, 0.5) * spacing, 0.0)
+  expect ambiguous_rows(compare(before, after))[0]
+}
+
+test "numbering one of an ambiguous row's flags settles it" {
+  (spacing, width) = each((50.0, 60.0), (150.0, 45.0))
+  var before = runway(2, 30, spacing, width)
+  before[each(30..60)].pole = 99
+  after = nudged(before, 30, 60, each(-0.6, 0.4, 0.5) * spacing, 0.0)
+  compared = compare(before, after)
+  expect compared.pairing.partners[30..60]
+    == List.filled_by(30, i => Size(30 + i)).map(i => some(i))
+
+  // The other row is now half a spacing from what its neighbor did, which may put it in doubt.
+  expect not ambiguous_rows(compared)[1]
+    and (is_truly_paired(compared) or ambiguous_rows(compared)[0])
+
+  before[7].pole = 98
+  settled = compare(before, nudged(before, 30, 60, 0.5 * spacing, 0.0))
+  expect is_truly_paired(settled) and ambiguous_rows(settled) == [false, false]
+}
+
+test "one numbered flag settles two rows that slid together" {
+  var before = runway(flags: 30)
+  before[each(0..60)].pole = 99
+  compared = compare(before, nudged(before, 0, 60, 25.0, 0.0))
+  expect is_truly_paired(compared) and ambiguous_rows(compared) == [false, false]
+}
+
 test "a short row can be ambiguous, and so can one that has lost every other flag" {
   short = runway(rows: 1, flags: 3)
   expect ambiguous_rows(compare(short, nudged(short, 0, 3, 25.0, 0.0))) == [true]

@@ -38,7 +38,13 @@ const voters = 3
 const max_voter_distance_ratio = 3.0
 
 // `leftovers` holds each anchor's movement beyond the drift.
-type Field { layout: Layout, drift: Drift, anchors: List<Size>, leftovers: Map<Size, Vector> }
+type Field {
+  layout: Layout,
+  drift: Drift,
+  poles: Set<Size>,
+  anchors: List<Size>,
+  leftovers: Map<Size, Vector>,
+}
 
 // Returns a target for each earlier marker. `poles` are the paired poles to start from.
 pub fn targets(pairing: Pairing, layout: Layout, drift: Drift, poles: [Size]) -> List<Target> {
@@ -46,10 +52,11 @@ pub fn targets(pairing: Pairing, layout: Layout, drift: Drift, poles: [Size]) ->
 
   sightings = indexes_where(pairing.after, marker => marker.is_flag())
     .map(later => pairing.after[later].at.vector())
-  var field = Field { layout, drift, anchors: [], leftovers: Map() }
+  var field = Field { layout, drift, poles: Set.of(poles), anchors: [], leftovers: Map() }
   var waiting = layout.flags.map(flag => Waiting { flag, gap: F64.infinity() })
   for pole in poles { field.add_anchor(pole, pairing.track(pole).to, edit waiting) }
 
+  var not_found = List<Size>()
   while waiting.find_min_by(entry => entry.gap) is some(next) {
     flag = waiting.remove(next).flag
     target = field.target(flag)
@@ -57,14 +64,22 @@ pub fn targets(pairing: Pairing, layout: Layout, drift: Drift, poles: [Size]) ->
 
     // This goes by distance, since a long, thin target can favor a flag that's further away.
     if close.min_by(point => distance(target.center, point)) is some(found) {
+      // The new anchor changes the forecast along its row, so those flags get another try.
+      for other in not_found.filter(other => layout.is_in_line(other, flag)) {
+        waiting.push(Waiting { flag: other, gap: F64.infinity() })
+      }
+
+      not_found.retain(other => not layout.is_in_line(other, flag))
       field.add_anchor(flag, found, edit waiting)
+    } else {
+      not_found.push(flag)
     }
   }
 
   List.filled_by(layout.points.size, marker => field.target(marker))
 }
 
-// A flag that hasn't been looked for yet, and its distance to the nearest anchor.
+// A flag that's still to be looked for, and its distance to the nearest anchor.
 data Waiting { flag: Size, gap: F64 }
 
 fn Field.add_anchor(edit self, marker: Size, found: Vector, edit waiting: [Waiting]) {
@@ -94,12 +109,25 @@ fn Field.target(self, marker: Size) -> Target {
 
 // Returns how the ice around a marker moved beyond the drift. The marker itself has no say.
 fn Field.correction(self, marker: Size) -> Vector {
-  here = @layout.points[marker]
-  near =
-    geometry.nearest(@layout.points, here, @anchors, voters + 1).filter(anchor => anchor != marker)
-  max_distance = max_voter_distance_ratio * distance(here, @layout.points[near[0]])
-  votes = near.first_items(voters)
-    .filter(anchor => distance(here, @layout.points[anchor]) <= max_distance)
-    .map(anchor => @leftovers.get(anchor) else panic("each anchor has a leftover"))
+  votes = @guides(marker).map(anchor => @leftovers.get(anchor) else panic("each anchor has one"))
   vec2(median(votes.map(vote => vote.x)), median(votes.map(vote => vote.y)))
+}
+
+// Returns the anchors to go by. A row can move apart from the next one, so a flag goes by its own
+// row's flags and poles if it can.
+fn Field.guides(self, marker: Size) -> List<Size> {
+  here = @layout.points[marker]
+  others = @anchors.filter(anchor => anchor != marker)
+  in_line = others.filter(anchor => @layout.is_in_line(marker, anchor))
+  among = if @is_quorum(in_line) { in_line } else { others }
+  nearest = geometry.nearest(@layout.points, here, among, voters)
+  max_distance = max_voter_distance_ratio * distance(here, @layout.points[nearest[0]])
+  close = nearest.filter(anchor => distance(here, @layout.points[anchor]) <= max_distance)
+  if @is_quorum(close) { close } else { nearest }
+}
+
+// A pole can be followed alone. A flag can't, or one that was replanted could draw its whole row
+// into a guess.
+fn Field.is_quorum(self, anchors: [Size]) -> Bool {
+  anchors.size >= voters or anchors.any(anchor => @poles.has(anchor))
 }

@@ -78,6 +78,15 @@ pub fn Layout.spacing(self, place: Place) -> F64 {
   min(clearance(@points, row.flags[place.position], beside), row.usual_step)
 }
 
+// Whether another marker stands on a flag's row, and within a few spacings of it.
+pub fn Layout.is_in_line(self, flag: Size, other: Size) -> Bool {
+  place = @places[flag] else return false
+  row = @rows[place.row]
+  step = @points[other] - @points[flag]
+  row.direction.cross(step).abs() <= corridor_in_clearances * @usual_clearance
+    and step.length() <= max_gap_in_spacings * row.usual_step
+}
+
 // Finds straight chains of flags in every direction. They overlap, and include diagonals.
 fn Layout.straight_chains(self) -> List<List<Size>> {
   var chains = List<List<Size>>(), chains_through = List.filled(@points.size, List<Int>())

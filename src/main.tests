@@ -54,7 +54,7 @@ test "an ambiguous row is reported, and so is the doubt about what's missing" wi
     expect output.contains("""
       Ambiguous rows
         row 1  flags are 26.00 m from their expected places as paired, and 24.00 m if slid by one
-               identify flag 1 by hand; until then the row isn't measured
+               not measured; to settle it, number one of flags 1 to 2 in both surveys
 
       """)
     expect run_on("{poles},0,0\n,50,0\n,100,0\n", "{poles},74,0\n,124,0\n").stdout

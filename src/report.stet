@@ -81,6 +81,7 @@ fn ambiguity_lines(compared: Comparison) -> List<List<Text>> {
   var lines = List<List<Text>>()
   for index, ambiguity in compared.ambiguities {
     fits = ambiguity?.fits else continue
+    (first, last) = (fits[0].position + 1, fits[fits.size - 1].position + 1)
     kept = meters(fits.sum(fit => fit.kept) / fits.size).to_fixed(2)
     slid = meters(fits.sum(fit => fit.slid) / fits.size).to_fixed(2)
     lines.push([
@@ -89,7 +90,7 @@ fn ambiguity_lines(compared: Comparison) -> List<List<Text>> {
     ])
     lines.push([
       "",
-      "identify flag {fits[0].position + 1} by hand; until then the row isn't measured",
+      "not measured; to settle it, number one of flags {first} to {last} in both surveys",
     ])
   }
 
