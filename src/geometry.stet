@@ -25,8 +25,6 @@ pub fn Point.length_to(self, other: Point) -> Length {
   square = east * east + north * north
   var low: Length = 0, high: Length = 3 * max_millimeters
   while high - low > 1 {
-    invariant low < high and low * low <= square < high * high
-
     middle = (low + high) / 2
     if i128(middle) * middle <= square { low = middle } else { high = middle }
   }

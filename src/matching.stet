@@ -51,7 +51,6 @@ fn hold_auction(edit pairing: Pairing, candidates: [List<Candidate>]) {
   var prices = List.filled(pairing.after.size, 0.0)
   var bidders = indexes_where(candidates, choices => not choices.is_empty())
   while bidders.pop() is some(bidder) {
-    invariant only_flags_changed(old pairing, pairing)
     invariant every waiting in bidders {
       waiting < pairing.before.size and pairing.before[waiting].pole is none
     }

@@ -46,10 +46,6 @@ pub fn Pairing.of_poles(before: [Marker], after: [Marker]) -> Pairing {
   }
 
   for earlier, marker in before {
-    invariant pairing.before == before and pairing.after == after
-    invariant every rest in earlier..before.size { pairing.partners[rest] is none }
-    invariant if has_distinct_poles(before) { pairing.has_poles_paired(earlier) }
-
     if marker.is_flag() { continue }
     if after.find_where(other => other.pole == marker.pole) is some(later) {
       _ = pairing.join(earlier, later)

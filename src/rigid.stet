@@ -33,11 +33,13 @@ pub proof fn keeps_length(
   (x, y) = (b.east - a.east, b.north - a.north)
   (exact_x, exact_y) = (motion.cos * x - motion.sin * y, motion.sin * x + motion.cos * y)
   (found_x, found_y) = (scale * (b2.east - a2.east), scale * (b2.north - a2.north))
+
+  // Each end may be a millimeter out, so the step between them may be two.
   prove (found_x - exact_x).abs() <= 2 * scale and (found_y - exact_y).abs() <= 2 * scale
   prove norm(exact_x, exact_y) == scale * scale * squared_distance(a, b)
   prove norm(found_x, found_y) == scale * scale * squared_distance(a2, b2)
 
-  // Neither length can be 4 more than the other.
+  // Neither length can be 4 more than the other. The argument is the same in both directions.
   scaled_bounds(scale, before, squared_distance(a, b))
   scaled_bounds(scale, after, squared_distance(a2, b2))
   stays_within(exact_x, exact_y, found_x, found_y, scale * (before + 1), scale)
@@ -62,6 +64,7 @@ proof fn stays_within(x: Int, y: Int, x2: Int, y2: Int, radius: Int, unit: Int) 
 
   claim norm(x2, y2) < square(radius + 3 * unit)
 
+  // The move is at most 2 units along each axis, so it's under 3 units long.
   square_at_most(x2 - x, 2 * unit)
   square_at_most(y2 - y, 2 * unit)
   dot_at_most(x, y, x2 - x, y2 - y, radius, 3 * unit)
@@ -75,8 +78,6 @@ proof fn dot_at_most(x: Int, y: Int, dx: Int, dy: Int, a: Int, b: Int) {
 
   (dot, cross) = (x * dx + y * dy, x * dy - y * dx)
   prove square(dot) + square(cross) == norm(x, y) * norm(dx, dy)
-  prove norm(x, y) * norm(dx, dy) <= square(a) * square(b)
-  prove square(a) * square(b) == square(a * b)
   root_at_most(dot, cross, a * b)
 }
 

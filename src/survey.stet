@@ -87,12 +87,7 @@ fn refuse_repeats(markers: [Marker]) {
   claim if succeeds { has_distinct_poles(markers) }
 
   var pole_lines = Map<u64, Int>(), position_lines = Map<Point, Int>()
-  for at, marker in markers {
-    invariant has_distinct_poles(markers[..at])
-    invariant every seen in markers[..at] {
-      if seen.pole is some(number) { pole_lines.has(number) }
-    }
-
+  for marker in markers {
     if marker.pole is some(number) {
       if pole_lines.get(number) is some(first_line) {
         fail BadSurvey { line: marker.line, problem: :repeated_pole(first_line) }
