@@ -21,3 +21,28 @@
    I'm not given measurements that rest on a guess.
 5. No marker drops out of sight: each is paired, or else listed as missing or new.
 6. If two neighbors moved apart or together by more than my limit, I'm sent to inspect them.
+
+## Other rules that a user would notice
+
+- Positions are rounded to the millimeter, and must be within 100,000 km of 0.
+- A survey is refused if it repeats a pole's number or a position. `07` and `7` are the same number.
+- A pole is astray if its distances to most of the other poles changed by over 20%. It's still
+  paired, but is listed as out of line and isn't used. If fewer than two poles are left, the surveys
+  are refused. A smaller move of a pole, or of a flag that's in no row, shows as strain.
+- A row is three or more flags in a nearly straight line. It carries on past three lost flags.
+  Longer rows get their flags first. Rows are numbered in the earlier file's order.
+- A flag is looked for within three quarters of a spacing along its row, and about halfway to the
+  next row sideways. One that's in no row is looked for within half the way to the nearest flag.
+  The reach is never under a meter. A flag that moved further is listed as missing and as new.
+- A whole row is ambiguous if any three of its flags together could be slid, as beyond a rift.
+- An ambiguous row has no lengths, no flags out of line and no say in the drift. Its missing and new
+  flags are marked as uncertain. `--show pairs` gives the best guess at its pairs, marked as such.
+- One or two flags that moved over `--offset` without their neighbors are "probably replanted". They
+  have no say in the drift, and lengths step over them, as they do over missing flags. Three or more
+  that moved sideways together are a bend in the row, and are still measured.
+- A row's end flag that moved along the row shows as strain, since a crack would look the same.
+- Neighbors are flags that are next to each other in a row, and any two markers that have no third
+  closer to both. Only their distance is measured, so one row sliding a little past another isn't
+  strain.
+- Unusual lengths that follow one another along a row, and all grew or all shrank, are one stretch.
+- The drift is that of the center of the markers that were measured. Bearings are from grid north.
