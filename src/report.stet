@@ -136,8 +136,9 @@ fn stretch_lines(compared: Comparison, stretch: Stretch) -> List<List<Text>> {
   (first, last) = (links[0].ends.first, links[links.size - 1].ends.second)
   change = meters(links.sum(link => link.change()))
   length = meters(links.sum(link => link.before))
-  var amount = if change > 0.0 { "stretched" } else { "squeezed" }
-  amount += " {fixed(change.abs(), 2)} m in {fixed(length, 2)} m ({signed(100.0 * change / length, 2)}%)"
+  verb = if change > 0.0 { "stretched" } else { "squeezed" }
+  percent = signed(100.0 * change / length, 2)
+  var amount = "{verb} {fixed(change.abs(), 2)} m in {fixed(length, 2)} m ({percent}%)"
   if links.size > 1 and links.max_by(link => link.percent().abs()) is some(worst) {
     amount += ", most just after {name(compared, worst.ends.first)} ({signed(worst.percent(), 2)}%)"
   }
