@@ -146,6 +146,20 @@ test "a short row can be ambiguous, and so can one that has lost every other fla
   expect ambiguous_rows(compare(long, thinned)) == [true]
 }
 
+test "a row with two spacings is ambiguous if it slid by half of the longer one" {
+  var before = runway(rows: 1, flags: 20)
+  for flag in 0..each(3, 9, 14) { add_marker(edit before, F64(flag) * 50.0 + 25.0, 0.0) }
+  meters = each(-30.0, -25.0, 20.0, 25.0)
+  after = nudged(nudged(before, 0, 20, meters, 0.0), 24, before.size, meters, 0.0)
+  expect ambiguous_rows(compare(before, after)) == [true]
+}
+
+test "a new flag in a long gap, beside a lost one, doesn't make its row ambiguous" {
+  planted = runway(rows: 1)
+  compared = compare(without(planted, [5, 6, 7]), without(planted, [4, 5, 7]))
+  expect is_truly_paired(compared) and ambiguous_rows(compared) == [false]
+}
+
 test "a row that has slid under a third of a spacing is paired" {
   before = runway()
   compared = compare(before, nudged(before, 12, 24, F64(each(-16..=16)), 0.0))

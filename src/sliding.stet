@@ -19,28 +19,61 @@ const part_size = 3
 const max_step_in_spacings = 1.5
 
 pub fn ambiguity(row: Row, pairing: Pairing, targets: [Target]) -> Ambiguity? {
-  find_close_call(fits(row, pairing, targets, 1))
-    else find_close_call(fits(row, pairing, targets, -1))
+  slide(row, pairing, targets, 1) else slide(row, pairing, targets, -1)
 }
 
 // `step` is 1 to slide toward the row's end, or -1 to slide toward its start.
-fn fits(row: Row, pairing: Pairing, targets: [Target], step: Int) -> List<Fit> {
-  var found = List<Fit>()
-  for position, flag in row.flags {
-    if pairing.partners[flag] is none { continue }
-    next = row.flags.get(position + step) else continue
-    track = pairing.track(flag)
-    gap = distance(track.from, pairing.before[next].at.vector())
-    if gap > max_step_in_spacings * row.usual_step { continue }
-    found.push(Fit {
-      position,
-      kept: millimeters_between(track.to, targets[flag].center),
-      slid: millimeters_between(track.to, targets[next].center),
-    })
+fn slide(row: Row, pairing: Pairing, targets: [Target], step: Int) -> Ambiguity? {
+  fits = List.filled_by(row.flags.size, position => fit_at(row, pairing, targets, position, step))
+  outside_gaps = fits.filter_map(fit => fit).filter(fit => {
+    here = pairing.before[row.flags[fit.position]].at.vector()
+    next = pairing.before[row.flags[fit.position + step]].at.vector()
+    distance(here, next) <= max_step_in_spacings * row.usual_step
+  })
+
+  find_close_call(outside_gaps) else find_halfway_run(fits)
+}
+
+// Returns none if the flag wasn't found, or has no next flag to be taken for.
+fn fit_at(row: Row, pairing: Pairing, targets: [Target], position: Size, step: Int) -> Fit? {
+  (flag, next) = (row.flags[position], try row.flags.get(position + step))
+  later = try (pairing.partners[flag] else new_flag_between(pairing, targets[flag], targets[next]))
+  found = pairing.after[later].at.vector()
+  Fit {
+    position,
+    kept: millimeters_between(found, targets[flag].center),
+    slid: millimeters_between(found, targets[next].center),
+  }
+}
+
+// Where a row's steps are longer than its spacing, a flag that slid halfway is out of reach. So a
+// missing flag goes by a new one that stands between its place and the next.
+fn new_flag_between(pairing: Pairing, own: Target, next: Target) -> Size? {
+  between = Target {
+    ..own,
+    center: (own.center + next.center) / 2.0,
+    along: distance(own.center, next.center) / 2.0,
   }
 
-  found
+  pairing.added().first_where(later => {
+    pairing.after[later].is_flag() and between.misfit(pairing.after[later].at.vector()) < 1.0
+  })
 }
+
+// Returns three flags in a row whose slides are each a close call. Long steps count here, since
+// they may be the spacing of that part of the row, and not gaps.
+fn find_halfway_run(fits: [Fit?]) -> Ambiguity? {
+  for first in 0..fits.size - 2 {
+    (some(a), some(b), some(c)) = (fits[first], fits[first + 1], fits[first + 2]) else continue
+    if a.is_close_call() and b.is_close_call() and c.is_close_call() {
+      return Ambiguity { fits: [a, b, c] }
+    }
+  }
+
+  none
+}
+
+fn Fit.is_close_call(self) -> Bool { @slid <= 2 * @kept }
 
 fn millimeters_between(a: Vector, b: Vector) -> Size {
   (distance(a, b) * 1000.0).round().to_int(0, 1 << 56) else panic("both points are near the grid")
