@@ -7,6 +7,9 @@
   and two thirds of a spacing from its expected place.
 - **A row that moves by a whole spacing** against the poles looks exactly like one that lost a flag
   at one end and gained one at the other. It's reported as the latter, since the poles say so.
+- **What is the spacing of a row with many gaps?** It's the step that explains the row with the
+  fewest lost flags, where a flag that's out of step counts as eight lost ones. So a short row with
+  one extra flag halfway between two others is taken to have half the spacing.
 - **Is a flag out of line if it was already crooked last season?** It's taken not to be. Only
   movement between the two surveys is reported.
 - **What strain is unusual?** The spec gives no number, so it's a setting. Surveys have no dates,

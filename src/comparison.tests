@@ -64,6 +64,37 @@ test "a lost flag isn't paired with one that fills the gap beside it" {
   expect is_truly_paired(compare(without(planted, [0, 2]), without(planted, [0, 1])))
 }
 
+// The markers are the flags at these distances east, and then a pole off each end of the row.
+fn row_at(easts: [Int]) -> List<Marker> {
+  var markers = List<Marker>()
+  for east in easts { add_marker(edit markers, F64(east), 0.0) }
+  add_marker(edit markers, -40.0, -25.0, 1)
+  add_marker(edit markers, F64(easts[easts.size - 1] + 40), -25.0, 2)
+  markers
+}
+
+test "in a row with many gaps, a flag isn't looked for a whole spacing away" {
+  before = row_at([0, 120, 180, 300, 420, 480, 540])
+  compared = compare(before, nudged(before, 3, 4, each(-60.0, -46.0, 46.0, 60.0), 0.0))
+  expect compared.pairing.missing() == [3] and compared.pairing.added() == [3]
+  expect compared.strays.is_empty() and ambiguous_rows(compared) == [false]
+  expect is_truly_paired(compare(before, nudged(before, 3, 4, each(-44.0, 44.0), 0.0)))
+}
+
+test "nor is it in any other such row, if any two of its flags are still side by side" {
+  var easts: List<Int> = [0]
+  for _ in 0..5 { easts.push(easts[easts.size - 1] + each(60, 120, 180)) }
+  if not easts.any(east => easts.has(east + 60)) { return }
+  before = row_at(easts)
+  for flag in 0..6 {
+    for meters in [-60, 60] {
+      if easts.has(easts[flag] + meters) { continue }
+      compared = compare(before, nudged(before, flag, flag + 1, F64(meters), 0.0))
+      expect compared.pairing.missing() == [flag] and compared.pairing.added() == [flag]
+    }
+  }
+}
+
 test "a lost row doesn't take the other row's flags" {
   before = runway(spacing: 150.0, width: 30.0)
   expect is_truly_paired(compare(before, before[12..]))
@@ -151,6 +182,12 @@ test "a row with two spacings is ambiguous if it slid by half of the longer one"
   for flag in 0..each(3, 9, 14) { add_marker(edit before, F64(flag) * 50.0 + 25.0, 0.0) }
   meters = each(-30.0, -25.0, 20.0, 25.0)
   after = nudged(nudged(before, 0, 20, meters, 0.0), 24, before.size, meters, 0.0)
+  expect ambiguous_rows(compare(before, after)) == [true]
+}
+
+test "a row with many gaps is ambiguous if it slid about half a spacing" {
+  before = row_at(each<List<Int>>([0, 120, 180, 300, 540, 660], [0, 120, 180, 300, 420, 480, 540]))
+  after = nudged(before, 0, before.size - 2, each(-35.0, -25.0, 25.0, 35.0), 0.0)
   expect ambiguous_rows(compare(before, after)) == [true]
 }
 

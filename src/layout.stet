@@ -2,10 +2,13 @@
 // stand in rows. The later survey plays no part in this.
 import ./geometry { Vector, distance }
 import ./lists { indexes_where, median }
+import ./spacing
 import ./survey { Marker }
 
 // `flags` are indexes into the survey, in order along the row, and `direction` is a unit vector.
-pub data Row { flags: List<Size>, direction: Vector, usual_step: F64 }
+// `usual_step` is the median step between them, and `spacing` is the step that they were planted
+// at, which is shorter if the row has many gaps.
+pub data Row { flags: List<Size>, direction: Vector, usual_step: F64, spacing: F64 }
 
 // Where a flag is in `Layout.rows`, and where it is in that row. Both count from 0.
 pub data Place { row: Size, position: Size }
@@ -71,11 +74,11 @@ fn nearest_others(points: [Vector], index: Size, among: [Size], count: Size) -> 
 }
 
 // Returns the distance to a flag's nearer neighbor in its row. If there are gaps on both sides, it
-// returns the row's usual step, since flags may have been planted in them again.
+// returns the row's spacing, since flags may have been planted in them again.
 pub fn Layout.spacing(self, place: Place) -> F64 {
   row = @rows[place.row]
   beside = row.flags[max(place.position - 1, 0)..min(place.position + 2, row.flags.size)]
-  min(clearance(@points, row.flags[place.position], beside), row.usual_step)
+  min(clearance(@points, row.flags[place.position], beside), row.spacing)
 }
 
 // Whether another marker stands on a flag's row, and within a few spacings of it.
@@ -139,7 +142,12 @@ fn Layout.choose_rows(self, chains: [List<Size>]) -> List<Row> {
     if flags[0] > flags[flags.size - 1] { flags.reverse() }
     for flag in flags { is_taken[flag] = true }
     steps = List.filled_by(flags.size - 1, first => @span(flags[first..first + 2]).length())
-    rows.push(Row { flags, direction: @span(flags).normalize_or_zero(), usual_step: median(steps) })
+    rows.push(Row {
+      flags,
+      direction: @span(flags).normalize_or_zero(),
+      usual_step: median(steps),
+      spacing: spacing.of_steps(steps),
+    })
   }
 
   rows.sorted_by(row => row.flags[0])

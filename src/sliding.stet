@@ -28,7 +28,7 @@ fn slide(row: Row, pairing: Pairing, targets: [Target], step: Int) -> Ambiguity?
   outside_gaps = fits.filter_map(fit => fit).filter(fit => {
     here = pairing.before[row.flags[fit.position]].at.vector()
     next = pairing.before[row.flags[fit.position + step]].at.vector()
-    distance(here, next) <= max_step_in_spacings * row.usual_step
+    distance(here, next) <= max_step_in_spacings * row.spacing
   })
 
   find_close_call(outside_gaps) else find_halfway_run(fits)
