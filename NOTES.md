@@ -38,7 +38,8 @@
   next row sideways. One that's in no row is looked for within half the way to the nearest flag.
   The reach is never under a meter. A flag that moved further is listed as missing and as new.
 - A whole row is ambiguous if any three of its flags together could be slid, as beyond a rift. A
-  missing flag counts among them if a new one stands between its place and the next flag's.
+  missing flag counts among them if a new one stands between its place and the next flag's. If
+  most of the row is a third of a spacing out, one flag that could be slid is enough.
 - An ambiguous row has no lengths, no flags out of line and no say in the drift. Its missing and new
   flags are marked as uncertain. `--show pairs` gives the best guess at its pairs, marked as such.
 - One or two flags that moved over `--offset` without their neighbors are "probably replanted". They

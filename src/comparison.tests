@@ -186,8 +186,15 @@ test "a row with two spacings is ambiguous if it slid by half of the longer one"
 }
 
 test "a row with many gaps is ambiguous if it slid about half a spacing" {
-  before = row_at(each<List<Int>>([0, 120, 180, 300, 540, 660], [0, 120, 180, 300, 420, 480, 540]))
-  after = nudged(before, 0, before.size - 2, each(-35.0, -25.0, 25.0, 35.0), 0.0)
+  before = row_at(
+    each<List<Int>>(
+      [0, 120, 180, 300, 540, 660],
+      [0, 120, 180, 300, 420, 480, 540],
+      [0, 240, 540, 600, 660],
+      [0, 60, 120, 300],
+    )
+  )
+  after = nudged(before, 0, before.size - 2, each(-38.0, -32.0, -25.0, 25.0, 32.0, 38.0), 0.0)
   expect ambiguous_rows(compare(before, after)) == [true]
 }
 

@@ -25,13 +25,14 @@ pub fn ambiguity(row: Row, pairing: Pairing, targets: [Target]) -> Ambiguity? {
 // `step` is 1 to slide toward the row's end, or -1 to slide toward its start.
 fn slide(row: Row, pairing: Pairing, targets: [Target], step: Int) -> Ambiguity? {
   fits = List.filled_by(row.flags.size, position => fit_at(row, pairing, targets, position, step))
-  outside_gaps = fits.filter_map(fit => fit).filter(fit => {
+  found = fits.filter_map(fit => fit)
+  outside_gaps = found.filter(fit => {
     here = pairing.before[row.flags[fit.position]].at.vector()
     next = pairing.before[row.flags[fit.position + step]].at.vector()
     distance(here, next) <= max_step_in_spacings * row.spacing
   })
 
-  find_close_call(outside_gaps) else find_halfway_run(fits)
+  find_close_call(outside_gaps) else find_halfway_run(fits) else find_swap(found, row.spacing)
 }
 
 // Returns none if the flag wasn't found, or has no next flag to be taken for.
@@ -71,6 +72,14 @@ fn find_halfway_run(fits: [Fit?]) -> Ambiguity? {
   }
 
   none
+}
+
+// A row with many gaps may have only two flags side by side. If most of the row is a third of a
+// spacing out, one close call is enough, since it isn't just a replanted flag.
+fn find_swap(fits: [Fit], spacing: F64) -> Ambiguity? {
+  close = fits.filter(fit => fit.is_close_call())
+  far_out = fits.count(fit => geometry.meters(fit.kept) >= spacing / 3.0)
+  if not close.is_empty() and 2 * far_out > fits.size { Ambiguity { fits: close } } else { none }
 }
 
 fn Fit.is_close_call(self) -> Bool { @slid <= 2 * @kept }
