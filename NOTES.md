@@ -7,6 +7,10 @@
   and two thirds of a spacing from its expected place.
 - **A row that moves by a whole spacing** against the poles looks exactly like one that lost a flag
   at one end and gained one at the other. It's reported as the latter, since the poles say so.
+  Likewise, a wide rift that has no pole beyond it reads as a lost flag and a narrow rift.
+- **How wide a rift puts a row in doubt?** If poles stand on both sides of it, two thirds of a
+  spacing always does, even where the best guess is right. Numbering the flag on each side settles
+  it, unless the rift is so near most of the poles that those two count as astray.
 - **What is the spacing of a row with many gaps?** It's the step that explains the row with the
   fewest lost flags, where a flag that's out of step counts as eight lost ones. So a short row with
   one extra flag halfway between two others is taken to have half the spacing.
@@ -38,10 +42,14 @@
   next row sideways. One that's in no row is looked for within half the way to the nearest flag.
   The reach is never under a meter. A flag that moved further is listed as missing and as new.
 - A whole row is ambiguous if any three of its flags together could be slid, as beyond a rift. A
-  missing flag counts among them if a new one stands between its place and the next flag's. If
+  missing flag counts among them if any flag stands about halfway to the next one's place. If
   most of the row is a third of a spacing out, one flag that could be slid is enough.
-- An ambiguous row has no lengths, no flags out of line and no say in the drift. Its missing and new
-  flags are marked as uncertain. `--show pairs` gives the best guess at its pairs, marked as such.
+- A row is also ambiguous if its movement along itself jumps by two thirds of a spacing, from three
+  flags to the next three or to a pole. A pole counts if it's on the row, beyond its end or some
+  flag's nearest, unless it's over a row's length away and has other flags three times closer.
+- An ambiguous row has no lengths, no flags out of line and no say in the drift. Its missing flags,
+  and new ones on its line up to three steps past its ends, are marked as uncertain. `--show pairs`
+  gives the best guess at its pairs, marked as such.
 - One or two flags that moved over `--offset` without their neighbors are "probably replanted". They
   have no say in the drift, and lengths step over them, as they do over missing flags. Three or more
   that moved sideways together are a bend in the row, and are still measured.

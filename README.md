@@ -32,7 +32,7 @@ row and its line in the earlier file, and gives positions (east, north) in the l
 | `--show lengths` | | Prints a CSV of every length that was measured between neighbors. |
 
 To settle an ambiguous row, work out on the ground which flag is which, and give one of them an
-unused pole number in both files.
+unused pole number in both files. If a rift crosses the row, number the flag on each side of it.
 
 The exit code is 0 whatever the findings, 1 for a mistake in a survey, 2 for a wrong command line or
 a file that can't be read, and 3 if the output couldn't be written. A thousand markers take about a

@@ -8,9 +8,13 @@ import ./limits { Limits }
 import ./matching
 import ./neighbors
 import ./pairing { Pairing }
-import ./sliding { Ambiguity }
+import ./seams { Seam }
+import ./sliding { CloseCall }
 import ./strain { Link, Stretch }
 import ./survey { Marker, has_distinct_poles }
+
+// Why a row's pairing can't be trusted.
+pub type Ambiguity = close_call(CloseCall) | seam(Seam)
 
 // Markers are named by their indexes in the earlier survey.
 pub data Comparison {
@@ -43,7 +47,10 @@ pub fn compare(before: [Marker], after: [Marker], limits: Limits = Limits {}) ->
   layout = Layout.of(before)
   targets = forecast.targets(pairing, layout, pole_drift, poles)
   matching.pair_flags(edit pairing, targets)
-  ambiguities = layout.rows.map(row => sliding.ambiguity(row, pairing, targets))
+  ambiguities = layout.rows.map(row => {
+    sliding.find(row, pairing, targets).map(call => Ambiguity.close_call(call))
+      else seams.find(row, pairing, layout, pole_drift, poles).map(seam => Ambiguity.seam(seam))
+  })
 
   var compared = Comparison { limits, layout, pairing, targets, ambiguities, drift: pole_drift }
   compared.strays = compared.stray_flags() + compared.stray_poles(poles)
@@ -58,11 +65,17 @@ pub fn Comparison.is_in_ambiguous_row(self, marker: Size) -> Bool {
   @layout.places[marker] is some(place) and @ambiguities[place.row] is not none
 }
 
+// Beyond a rift, a row's last flags can be this far past where any of its flags was expected.
+const max_slide_in_steps = 3.0
+
 // Whether a marker of the later survey stands where it could belong to an ambiguous row.
 pub fn Comparison.is_near_ambiguous_row(self, later: Size) -> Bool {
   marker = @pairing.after[later]
   marker.is_flag() and @layout.flags.any(flag => {
-    @is_in_ambiguous_row(flag) and @targets[flag].misfit(marker.at.vector()) < 1.0
+    place = @layout.places[flag] else return false
+    target = @targets[flag]
+    along = max(target.along, max_slide_in_steps * @layout.rows[place.row].usual_step)
+    @is_in_ambiguous_row(flag) and Target { ..target, along }.misfit(marker.at.vector()) < 1.0
   })
 }
 

@@ -1,10 +1,6 @@
 import random
 import vectors { vec2 }
-import ./runways { add_marker, drifted, jittered, moved, nudged, runway }
-
-fn without(markers: [Marker], lines: [Int]) -> List<Marker> {
-  markers.filter(marker => not lines.has(marker.line))
-}
+import ./runways { add_marker, drifted, jittered, moved, nudged, runway, without }
 
 fn shuffled(markers: [Marker], seed: Int) -> List<Marker> {
   var rng = random.new(seed), order = copy markers

@@ -118,12 +118,21 @@ fn Field.correction(self, marker: Size) -> Vector {
 fn Field.guides(self, marker: Size) -> List<Size> {
   here = @layout.points[marker]
   others = @anchors.filter(anchor => anchor != marker)
-  in_line = others.filter(anchor => @layout.is_in_line(marker, anchor))
+  in_line = @short_of_poles(here, others.filter(anchor => @layout.is_in_line(marker, anchor)))
   among = if @is_quorum(in_line) { in_line } else { others }
   nearest = geometry.nearest(@layout.points, here, among, voters)
   max_distance = max_voter_distance_ratio * distance(here, @layout.points[nearest[0]])
   close = nearest.filter(anchor => distance(here, @layout.points[anchor]) <= max_distance)
   if @is_quorum(close) { close } else { nearest }
+}
+
+// Leaves out the anchors of a row that have a pole between them and `here`. The crew numbers the
+// flags on each side of a rift, so what lies past a pole may be on other ice.
+fn Field.short_of_poles(self, here: Vector, anchors: [Size]) -> List<Size> {
+  poles = anchors.filter(anchor => @poles.has(anchor)).map(pole => @layout.points[pole])
+  anchors.filter(anchor => {
+    not poles.any(pole => (pole - here).dot(@layout.points[anchor] - pole) > 0.0)
+  })
 }
 
 // A pole can be followed alone. A flag can't, or one that was replanted could draw its whole row

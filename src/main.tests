@@ -62,6 +62,26 @@ test "an ambiguous row is reported, and so is the doubt about what's missing" wi
   })
 }
 
+// A row of eight flags with a pole off each end, after a rift at east 210 has opened this far.
+fn rifted_row(meters: Int) -> Text {
+  flags = List.filled_by(8, flag => ",{flag * 60 + if flag >= 4 { meters } else { 0 }},0\n")
+  "1,-40,-25\n2,{460 + meters},-25\n" + flags.join("")
+}
+
+test "a row that crosses a wide rift is ambiguous, and the rift is still listed" with scenarios {
+  with_tool(() => {
+    output = run_on(rifted_row(0), rifted_row(45)).stdout
+    expect output.contains("""
+      Ambiguous rows
+        row 1  its movement jumps by 60.00 m from row 1 flag 7 (line 10) to row 1 flag 8 (line 11)
+               not measured; to settle it, number the flag on each side of any rift in both surveys
+
+      """)
+    expect output.contains("row 1 flag 5 (line 8)  expected at 240.00, 0.00  uncertain: its row")
+    expect output.contains("pole 1 (line 2) to pole 2 (line 3)\n    stretched 45.00 m in 500.00 m")
+  })
+}
+
 test "a flag is out of line if it moved further than --offset" with scenarios {
   with_tool(() => {
     before = "1,0,60\n2,200,60\n,0,0\n,50,0\n,100,0\n"

@@ -4,6 +4,8 @@ import ./comparison { Comparison }
 import ./drift { Drift }
 import ./geometry { Vector, meters }
 import ./lists { median }
+import ./seams { Seam }
+import ./sliding { Fit }
 import ./strain { Link, Stretch }
 import ./survey { Marker }
 
@@ -80,21 +82,35 @@ fn row_lines(compared: Comparison) -> List<List<Text>> {
 fn ambiguity_lines(compared: Comparison) -> List<List<Text>> {
   var lines = List<List<Text>>()
   for index, ambiguity in compared.ambiguities {
-    fits = ambiguity?.fits else continue
-    (first, last) = (fits[0].position + 1, fits[fits.size - 1].position + 1)
-    kept = meters(fits.sum(fit => fit.kept) / fits.size).to_fixed(2)
-    slid = meters(fits.sum(fit => fit.slid) / fits.size).to_fixed(2)
-    lines.push([
-      "row {index + 1}",
-      "flags are {kept} m from their expected places as paired, and {slid} m if slid by one",
-    ])
-    lines.push([
-      "",
-      "not measured; to settle it, number one of flags {first} to {last} in both surveys",
-    ])
+    (reason, to_number) = match (ambiguity else continue) {
+      :close_call(call) => close_call_text(call.fits)
+      :seam(seam) => seam_text(compared, seam)
+    }
+
+    lines.push(["row {index + 1}", reason])
+    lines.push(["", "not measured; to settle it, number {to_number} in both surveys"])
   }
 
   lines
+}
+
+// Returns the reason for the doubt, and which flags to number.
+fn close_call_text(fits: [Fit]) -> (Text, Text) {
+  kept = meters(fits.sum(fit => fit.kept) / fits.size).to_fixed(2)
+  slid = meters(fits.sum(fit => fit.slid) / fits.size).to_fixed(2)
+  (
+    "flags are {kept} m from their expected places as paired, and {slid} m if slid by one",
+    "one of flags {fits[0].position + 1} to {fits[fits.size - 1].position + 1}",
+  )
+}
+
+// The seam is where the pairing slipped, so the rift may be elsewhere along the row.
+fn seam_text(compared: Comparison, seam: Seam) -> (Text, Text) {
+  ends = "{name(compared, seam.first)} to {name(compared, seam.second)}"
+  (
+    "its movement jumps by {seam.jump.to_fixed(2)} m from {ends}",
+    "the flag on each side of any rift",
+  )
 }
 
 fn missing_lines(compared: Comparison) -> List<List<Text>> {

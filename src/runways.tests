@@ -58,3 +58,7 @@ pub fn jittered(markers: [Marker], amount: F64, seed: Int) -> List<Marker> {
 pub fn nudged(markers: [Marker], first: Int, end: Int, east: F64, north: F64) -> List<Marker> {
   markers[..first] + drifted(markers[first..end], east, north, 0.0) + markers[end..]
 }
+
+pub fn without(markers: [Marker], lines: [Int]) -> List<Marker> {
+  markers.filter(marker => not lines.has(marker.line))
+}

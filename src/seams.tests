@@ -1,0 +1,142 @@
+import vectors { vec2 }
+import ./comparison { Comparison, compare }
+import ./runways { add_marker, drifted, jittered, moved, nudged, without }
+import ./survey { Marker }
+
+// Where the poles stand, around two rows that run from east 0 to 1140, at north 0 and 60.
+type Poles = corners | in_line | one_side | far_off
+
+fn runway_with(poles: Poles) -> List<Marker> {
+  var markers = runways.runway(2, 20, 60.0, 60.0).filter(marker => marker.is_flag())
+  spots: List<(F64, F64)> = match poles {
+    :corners => [(-40.0, -25.0), (-40.0, 85.0), (1180.0, -25.0), (1180.0, 85.0)]
+    :in_line => [(-60.0, 0.0), (-60.0, 60.0), (1200.0, 0.0), (1200.0, 60.0)]
+    :one_side => [(-40.0, -25.0), (1180.0, -25.0)]
+    :far_off => [(-400.0, -25.0), (1840.0, 85.0)]
+  }
+
+  for index, (east, north) in spots { add_marker(edit markers, east, north, u64(index + 1)) }
+  markers
+}
+
+fn rifted(markers: [Marker], edge: Int, meters: Int) -> List<Marker> {
+  moved(markers, at => if at.x > F64(edge) { at + vec2(F64(meters), 0.0) } else { at })
+}
+
+// Returns the markers that are paired with some other marker, and aren't marked as in doubt.
+fn wrong_guesses(compared: Comparison) -> List<Size> {
+  pairing = compared.pairing
+  pairing.paired().filter(marker => {
+    pairing.later(marker).line != pairing.before[marker].line
+      and not compared.is_in_ambiguous_row(marker)
+  })
+}
+
+fn is_settled(compared: Comparison) -> Bool {
+  compared.ambiguities.all(ambiguity => ambiguity is none) and wrong_guesses(compared).is_empty()
+}
+
+test "no flag is taken for the next without a warning, wherever a rift is and however wide" {
+  before = runway_with(:corners)
+  edge = each(-1..20) * 60 + 30
+  for meters in [-45, -36, 24, 31, 36, 39, 45, 60, 75, 100, 120] {
+    expect wrong_guesses(compare(before, rifted(before, edge, meters))) == []
+  }
+}
+
+type Gap = Int where -1 <= it < 20
+type Opening = Int where -50 <= it <= 130
+type FlagIndex = Int where 0 <= it < 40
+type Permille = Int where -20 <= it <= 20
+
+test "nor is it with other poles, and with drift, stretch, noise and losses" (
+  poles: Poles,
+  gap: Gap,
+  meters: Opening,
+  stretch: Permille,
+  lost: [FlagIndex; 3],
+  degrees: u16,
+  seed: u16,
+) {
+  before = jittered(runway_with(poles), 1.0, seed)
+  opened = rifted(without(before, lost), gap * 60 + 30, meters)
+  stretched = moved(opened, at => vec2(at.x * (1.0 + F64(stretch) / 1000.0), at.y))
+  after = jittered(drifted(stretched, 300.0, -700.0, F64(degrees)), 0.05, seed + 1)
+  expect wrong_guesses(compare(before, after)) == []
+}
+
+test "the one flag that's left beyond a rift isn't taken for the lost one after it" {
+  before = runway_with(:far_off)
+  after = moved(rifted(without(before, [19]), 1050, 32), at => vec2(at.x * 0.985, at.y))
+  expect wrong_guesses(compare(before, after)) == []
+}
+
+test "nor is the last of three that are exactly halfway" {
+  before = jittered(runway_with(:far_off), 1.0, 0)
+  after = jittered(rifted(without(before, [0, 19]), 930, 30), 0.05, 1)
+  expect wrong_guesses(compare(before, after)) == []
+}
+
+test "the rows across a wide rift are ambiguous, and the poles still show it" {
+  before = runway_with(:corners)
+  (edge, meters) = each((570, 45), (570, 60), (30, 45), (1110, 100))
+  compared = compare(before, rifted(before, edge, meters))
+  expect compared.ambiguities.all(ambiguity => ambiguity is not none)
+  expect compared.pairing.added().all(later => compared.is_near_ambiguous_row(later))
+  expect compared.stretches
+      .flat_map(stretch => stretch.links)
+      .map(link => (link.ends.first, link.ends.second, link.change()))
+    == [(40, 42, meters * 1000), (41, 43, meters * 1000)]
+}
+
+test "a rift of under a third of a spacing is measured" {
+  before = runway_with(each(Poles.all))
+  compared = compare(before, rifted(before, each(30, 570, 930), each(-19, 19)))
+  expect is_settled(compared) and compared.pairing.missing().is_empty()
+}
+
+test "numbering the flag on each side of a rift settles its rows" {
+  var before = runway_with(:corners)
+  west = each(0..19)
+  for flag in [west, west + 1, west + 20, west + 21] { before[flag].pole = u64(100 + flag) }
+  meters = each(-40, 36, 45, 60)
+  compared = compare(before, rifted(before, west * 60 + 30, meters))
+  expect wrong_guesses(compared) == []
+
+  // Near an end, the rift changes some poles' distances to most others by over 20%. Those are
+  // astray and aren't used, so the rows stay in doubt.
+  if compared.strays.any(stray => not before[stray.marker].is_flag()) {
+    expect west < 3 or west > 15
+    return
+  }
+
+  expect is_settled(compared) and compared.pairing.missing().is_empty()
+  expect compared.stretches.any(stretch => {
+    stretch.links.any(link => link.ends.first == west and link.change() == meters * 1000)
+  })
+}
+
+test "one flag that's replanted far along its row isn't a seam" {
+  before = runway_with(each(Poles.corners, :in_line))
+  flag = each(0..20)
+  expect is_settled(compare(before, nudged(before, flag, flag + 1, each(-44.0, 44.0), 0.0)))
+}
+
+test "a steady stretch isn't a seam, though it adds up on the way to a far pole" {
+  var before = without(runway_with(:corners), [42, 43])
+  add_marker(edit before, 3000.0, 30.0, 9)
+  expect is_settled(compare(before, moved(before, at => vec2(at.x * 1.03, at.y))))
+}
+
+test "a pole far out to the side has no say in a row that has nearer ones" {
+  var before = runway_with(:corners)
+  add_marker(edit before, 570.0, 3000.0, 9)
+  add_marker(edit before, 570.0, -3000.0, 10)
+  expect is_settled(compare(before, nudged(before, 44, 46, 90.0, 0.0)))
+}
+
+test "a pole that stands by other flags has no say in a short row far from it" {
+  var before = runway_with(:corners)
+  for north in [120.0, 135.0, 150.0] { add_marker(edit before, 600.0, north) }
+  expect is_settled(compare(before, nudged(before, 42, 43, 0.0, -20.0)))
+}
