@@ -8,6 +8,7 @@ import ./limits { Limits }
 import ./matching
 import ./neighbors
 import ./pairing { Pairing }
+import ./rigid { Motion }
 import ./seams { Seam }
 import ./sliding { CloseCall }
 import ./strain { Link, Stretch }
@@ -41,6 +42,29 @@ pub fn compare(before: [Marker], after: [Marker], limits: Limits = Limits {}) ->
 
   claim if succeeds and has_distinct_poles(before) { result.pairing.has_poles_paired(before.size) }
 
+  // The stretches are the lengths that are unusual by the caller's limits, and nothing else.
+  claim if succeeds {
+    result.limits == limits
+      and result.stretches.flat_map(stretch => stretch.links)
+        == result.links.filter(link => link.is_unusual(limits))
+  }
+
+  // Each length is right, and is between two paired markers whose movement is the ice's.
+  claim if succeeds {
+    every link in result.links {
+      link.is_measured_in(result.pairing)
+        and result.is_trusted(link.ends.first)
+        and result.is_trusted(link.ends.second)
+    }
+  }
+
+  // If every paired marker was only shifted and rotated, there's no strain to inspect.
+  claim if succeeds {
+    every motion: Motion {
+      if result.is_carried_by(motion) { result.stretches.is_empty() }
+    }
+  }
+
   var pairing = Pairing.of_poles(before, after)
   poles = steady_poles(pairing)
   pole_drift = drift.fit(pairing.tracks(poles))
@@ -58,7 +82,56 @@ pub fn compare(before: [Marker], after: [Marker], limits: Limits = Limits {}) ->
   compared.drift = drift.fit(pairing.tracks(trusted))
   compared.links = neighbors.among(trusted, layout).map(ends => strain.measure(pairing, ends))
   compared.stretches = strain.unusual_stretches(compared.links, limits)
+  prove every motion: Motion {
+    if compared.is_carried_by(motion) { compared.stretches.is_empty() }
+  } by {
+    has_no_stretches(compared, motion)
+  }
+
   compared
+}
+
+proof fn has_no_stretches(compared: Comparison, motion: Motion) {
+  require compared.is_carried_by(motion)
+  require every link in compared.links { link.is_measured_in(compared.pairing) }
+  require every stretch in compared.stretches { not stretch.links.is_empty() }
+  require compared.stretches.flat_map(stretch => stretch.links)
+    == compared.links.filter(link => link.is_unusual(compared.limits))
+
+  claim compared.stretches.is_empty()
+
+  pairing = compared.pairing
+  prove every link in compared.links { not link.is_unusual(compared.limits) } by {
+    (a, b) = (link.ends.first, link.ends.second)
+    if pairing.partners[a] is some(a2) and pairing.partners[b] is some(b2) {
+      (from, to) = (pairing.before, pairing.after)
+      rigid.keeps_length(
+        motion,
+        from[a].at,
+        from[b].at,
+        to[a2].at,
+        to[b2].at,
+        link.before,
+        link.after,
+      )
+    }
+  }
+
+  prove compared.links.filter(link => link.is_unusual(compared.limits)).is_empty()
+}
+
+spec fn Comparison.is_trusted(self, marker: Size) -> Bool {
+  @pairing.partners.get(marker) is some(some(_))
+    and not @is_in_ambiguous_row(marker)
+    and every stray in @strays { stray.marker != marker or not stray.is_replanted }
+}
+
+spec fn Comparison.is_carried_by(self, motion: Motion) -> Bool {
+  every earlier, partner in @pairing.partners {
+    if partner is some(later) {
+      motion.takes(@pairing.before[earlier].at, @pairing.after[later].at)
+    }
+  }
 }
 
 pub fn Comparison.is_in_ambiguous_row(self, marker: Size) -> Bool {

@@ -8,6 +8,8 @@ pub data Neighbors { first: Size, second: Size, row: Size? }
 // Lists the neighbors among `markers`: first along each row in order, stepping over any flags that
 // are left out, and then every other two that have no third marker closer to both.
 pub fn among(markers: [Size], layout: Layout) -> List<Neighbors> {
+  claim every ends in result { markers.has(ends.first) and markers.has(ends.second) }
+
   is_included = Set.of(markers)
   var found = List<Neighbors>(), along_rows = Set<(Size, Size)>()
   for index, row in layout.rows {
@@ -33,6 +35,8 @@ pub fn among(markers: [Size], layout: Layout) -> List<Neighbors> {
 // Returns a marker's edges in the relative neighborhood graph. That graph is connected, so no crack
 // can run between the markers without crossing a measured length.
 fn close_markers(marker: Size, markers: [Size], points: [Vector]) -> List<Size> {
+  claim every other in result { markers.has(other) }
+
   here = points[marker]
   var found = List<Size>(), rest = markers.filter(other => other != marker)
   while rest.min_by(other => (points[other] - here).length_squared()) is some(nearest) {

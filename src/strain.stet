@@ -9,11 +9,24 @@ import ./rigid { Motion }
 // The distance between two neighbors in each survey, in millimeters.
 pub data Link { ends: Neighbors, before: Length, after: Length }
 
+// Whether both ends are paired, and the lengths are theirs to the millimeter.
+pub spec fn Link.is_measured_in(self, pairing: Pairing) -> Bool {
+  (first, second) = (@ends.first, @ends.second)
+  pairing.partners.get(first) is some(some(first_later))
+    and pairing.partners.get(second) is some(some(second_later))
+    and is_root(@before, squared_distance(pairing.before[first].at, pairing.before[second].at))
+    and is_root(
+      @after,
+      squared_distance(pairing.after[first_later].at, pairing.after[second_later].at),
+    )
+}
+
 pub fn measure(pairing: Pairing, ends: Neighbors) -> Link {
   spec a = pairing.before[ends.first].at
   spec b = pairing.before[ends.second].at
   spec a2 = pairing.later(ends.first).at
   spec b2 = pairing.later(ends.second).at
+  claim result.ends == ends and result.is_measured_in(pairing)
   claim is_root(result.before, squared_distance(a, b))
   claim is_root(result.after, squared_distance(a2, b2))
 
@@ -57,6 +70,7 @@ pub data Stretch { links: List<Link> }
 pub fn unusual_stretches(links: [Link], limits: Limits) -> List<Stretch> {
   // Every unusual link is reported, once, and no other is.
   claim result.flat_map(stretch => stretch.links) == links.filter(link => link.is_unusual(limits))
+  claim every stretch in result { not stretch.links.is_empty() }
 
   var stretches = List<Stretch>()
   for at, link in links {
