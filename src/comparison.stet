@@ -58,6 +58,26 @@ pub fn compare(before: [Marker], after: [Marker], limits: Limits = Limits {}) ->
     }
   }
 
+  // A row that could be slid is ambiguous, and nothing is measured to an ambiguous row.
+  claim if succeeds {
+    result.ambiguities.size == result.layout.rows.size and every number, row in result.layout.rows {
+      match result.ambiguities[number] {
+        none => not sliding.could_slide(row, result.pairing, result.targets)
+          and sliding.find(row, result.pairing, result.targets) is none
+        some(_) => every link in result.links {
+          not row.flags.has(link.ends.first) and not row.flags.has(link.ends.second)
+        }
+      }
+    }
+  }
+
+  // No row is called a close call unless it is one.
+  claim if succeeds {
+    every ambiguity in result.ambiguities {
+      if ambiguity is some(:close_call(call)) { sliding.is_close(call.fits) }
+    }
+  }
+
   // If every paired marker was only shifted and rotated, there's no strain to inspect.
   claim if succeeds {
     every motion: Motion {

@@ -40,6 +40,8 @@ const heading_steps = 4
 pub fn Layout.of(markers: [Marker]) -> Layout {
   require markers.size >= 2
 
+  claim result.has_rows_placed(result.rows.size)
+
   points = markers.map(marker => marker.at.vector())
   everything = indexes_where(markers, _ => true)
   flags = indexes_where(markers, marker => marker.is_flag())
@@ -59,10 +61,31 @@ pub fn Layout.of(markers: [Marker]) -> Layout {
 
   layout.rows = layout.choose_rows(layout.straight_chains())
   for number, row in layout.rows {
-    for position, flag in row.flags { layout.places[flag] = Place { row: number, position } }
+    invariant layout.has_rows_placed(number)
+
+    for position, flag in row.flags {
+      invariant layout.has_rows_placed(number)
+      invariant every placed in row.flags[..position] { layout.is_placed(placed, number) }
+
+      if layout.places[flag] is not none { panic("no flag is in two rows") }
+      layout.places[flag] = Place { row: number, position }
+    }
   }
 
   layout
+}
+
+// Whether `places` gives the right row for each flag of the first `count` rows.
+pub spec fn Layout.has_rows_placed(self, count: Int) -> Bool {
+  every number, row in @rows {
+    if number < count {
+      every flag in row.flags { @is_placed(flag, number) }
+    }
+  }
+}
+
+pub spec fn Layout.is_placed(self, flag: Size, row: Int) -> Bool {
+  @places.get(flag) is some(some(place)) and place.row == row
 }
 
 fn clearance(points: [Vector], index: Size, among: [Size]) -> F64 {

@@ -1,6 +1,6 @@
 // Finds rows whose pairing would fit about as well if it were slid along by one flag.
 import ./forecast { Target }
-import ./geometry { Vector, distance }
+import ./geometry { Point, Vector, distance }
 import ./layout { Row }
 import ./pairing { Pairing }
 
@@ -19,11 +19,55 @@ const part_size = 3
 const max_step_in_spacings = 1.5
 
 pub fn find(row: Row, pairing: Pairing, targets: [Target]) -> CloseCall? {
+  claim if could_slide(row, pairing, targets) { result is not none }
+  claim if result is some(call) { is_close(call.fits) }
+
   slide(row, pairing, targets, 1) else slide(row, pairing, targets, -1)
+}
+
+// Whether three paired flags in a row each stand at most twice as far from where the next was
+// expected as from where they were, in either direction.
+pub spec fn could_slide(row: Row, pairing: Pairing, targets: [Target]) -> Bool {
+  has_three_halfway(row, pairing, targets, 1) or has_three_halfway(row, pairing, targets, -1)
+}
+
+spec fn has_three_halfway(row: Row, pairing: Pairing, targets: [Target], step: Int) -> Bool {
+  any first in 0..row.flags.size - 2 {
+    is_halfway(row, pairing, targets, first, step)
+      and is_halfway(row, pairing, targets, first + 1, step)
+      and is_halfway(row, pairing, targets, first + 2, step)
+  }
+}
+
+spec fn is_halfway(
+  row: Row,
+  pairing: Pairing,
+  targets: [Target],
+  position: Int,
+  step: Int,
+) -> Bool {
+  row.flags.get(position) is some(flag)
+    and row.flags.get(position + step) is some(next)
+    and pairing.partners.get(flag) is some(some(later))
+    and millimeters_from(targets, flag, pairing.after[later].at) is some(kept)
+    and millimeters_from(targets, next, pairing.after[later].at) is some(slid)
+    and slid <= 2 * kept
+}
+
+spec fn millimeters_from(targets: [Target], flag: Size, found: Point) -> Int? {
+  (distance(found.vector(), (try targets.get(flag)).center) * 1000.0).round().to_int()
+}
+
+// Whether sliding these flags leaves them at most twice as far out, in total.
+pub spec fn is_close(fits: [Fit]) -> Bool {
+  not fits.is_empty() and total_slid(fits) <= 2 * total_kept(fits)
 }
 
 // `step` is 1 to slide toward the row's end, or -1 to slide toward its start.
 fn slide(row: Row, pairing: Pairing, targets: [Target], step: Int) -> CloseCall? {
+  claim if has_three_halfway(row, pairing, targets, step) { result is not none }
+  claim if result is some(call) { is_close(call.fits) }
+
   fits = List.filled_by(row.flags.size, position => fit_at(row, pairing, targets, position, step))
   found = fits.filter_map(fit => fit)
   outside_gaps = found.filter(fit => {
@@ -37,6 +81,10 @@ fn slide(row: Row, pairing: Pairing, targets: [Target], step: Int) -> CloseCall?
 
 // Returns none if the flag wasn't found, or has no next flag to be taken for.
 fn fit_at(row: Row, pairing: Pairing, targets: [Target], position: Size, step: Int) -> Fit? {
+  claim if is_halfway(row, pairing, targets, position, step) {
+    result is some(fit) and fit.slid <= 2 * fit.kept
+  }
+
   (flag, next) = (row.flags[position], try row.flags.get(position + step))
   later = try (pairing.partners[flag] else flag_between(pairing, targets[flag], targets[next]))
   found = pairing.after[later].at.vector()
@@ -62,6 +110,12 @@ fn flag_between(pairing: Pairing, own: Target, next: Target) -> Size? {
 // Returns three flags in a row whose slides are each a close call. Long steps count here, since
 // they may be the spacing of that part of the row, and not gaps.
 fn find_halfway_run(fits: [Fit?]) -> CloseCall? {
+  claim (result is not none) == any first in 0..fits.size - 2 {
+    every fit in fits[first..first + 3] { fit is some(found) and found.slid <= 2 * found.kept }
+  }
+
+  claim if result is some(call) { is_close(call.fits) }
+
   for first in 0..fits.size - 2 {
     (some(a), some(b), some(c)) = (fits[first], fits[first + 1], fits[first + 2]) else continue
     if a.is_close_call() and b.is_close_call() and c.is_close_call() {
@@ -75,6 +129,8 @@ fn find_halfway_run(fits: [Fit?]) -> CloseCall? {
 // A row with many gaps may have only two flags side by side. If most of the row is a third of a
 // spacing out, one close call is enough, since it isn't just a replanted flag.
 fn find_swap(fits: [Fit], spacing: F64) -> CloseCall? {
+  claim if result is some(call) { is_close(call.fits) }
+
   close = fits.filter(fit => fit.is_close_call())
   far_out = fits.count(fit => geometry.meters(fit.kept) >= spacing / 3.0)
   if not close.is_empty() and 2 * far_out > fits.size { CloseCall { fits: close } } else { none }
@@ -92,6 +148,11 @@ fn find_close_call(fits: [Fit]) -> CloseCall? {
   claim if not fits.is_empty() and total_slid(fits) <= 2 * total_kept(fits) { result is not none }
   claim if result is some(found) {
     not found.fits.is_empty() and total_slid(found.fits) <= 2 * total_kept(found.fits)
+  }
+
+  // So is such a slide of any three flags together.
+  claim every end in 3..=fits.size {
+    if is_close(fits[end - 3..end]) { result is not none }
   }
 
   // The harm: trusting a pairing when sliding it would bring every flag at least as close.
