@@ -58,6 +58,9 @@ pub fn compare(before: [Marker], after: [Marker], limits: Limits = Limits {}) ->
     }
   }
 
+  // Along a row, each such flag is measured to the next one, so no crack can fall between two.
+  claim if succeeds { result.has_rows_measured(result.links) }
+
   // A row that could be slid is ambiguous, and nothing is measured to an ambiguous row.
   claim if succeeds {
     result.ambiguities.size == result.layout.rows.size and every number, row in result.layout.rows {
@@ -100,7 +103,7 @@ pub fn compare(before: [Marker], after: [Marker], limits: Limits = Limits {}) ->
   compared.strays = compared.stray_flags() + compared.stray_poles(poles)
   trusted = compared.trusted_markers()
   compared.drift = drift.fit(pairing.tracks(trusted))
-  compared.links = neighbors.among(trusted, layout).map(ends => strain.measure(pairing, ends))
+  compared.links = compared.measure(trusted)
   compared.stretches = strain.unusual_stretches(compared.links, limits)
   prove every motion: Motion {
     if compared.is_carried_by(motion) { compared.stretches.is_empty() }
@@ -142,8 +145,19 @@ proof fn has_no_stretches(compared: Comparison, motion: Motion) {
 
 spec fn Comparison.is_trusted(self, marker: Size) -> Bool {
   @pairing.partners.get(marker) is some(some(_))
-    and not @is_in_ambiguous_row(marker)
+    and not (@layout.places.get(marker) is some(some(place))
+      and @ambiguities.get(place.row) is some(some(_)))
     and every stray in @strays { stray.marker != marker or not stray.is_replanted }
+}
+
+spec fn Comparison.has_rows_measured(self, links: [Link]) -> Bool {
+  every number, row in @layout.rows {
+    neighbors.links_all(
+      links.map(link => link.ends),
+      row.flags.filter(flag => @is_trusted(flag)),
+      number,
+    )
+  }
 }
 
 spec fn Comparison.is_carried_by(self, motion: Motion) -> Bool {
@@ -190,10 +204,30 @@ fn Comparison.stray_poles(self, steady: [Size]) -> List<Stray> {
 
 // Returns the markers whose movement is known to be the ice's.
 fn Comparison.trusted_markers(self) -> List<Size> {
+  claim every marker: Size { result.has(marker) == @is_trusted(marker) }
+
   @pairing.paired().filter(marker => {
     not @is_in_ambiguous_row(marker)
       and not @strays.any(stray => stray.marker == marker and stray.is_replanted)
   })
+}
+
+fn Comparison.measure(self, trusted: [Size]) -> List<Link> {
+  proved require every marker: Size { trusted.has(marker) == @is_trusted(marker) }
+
+  claim @has_rows_measured(result)
+  claim every link in result {
+    link.is_measured_in(@pairing) and @is_trusted(link.ends.first) and @is_trusted(link.ends.second)
+  }
+
+  pairs = neighbors.among(trusted, @layout)
+  links = pairs.map(ends => strain.measure(@pairing, ends))
+  prove links.map(link => link.ends) == pairs
+  prove every row in @layout.rows {
+    row.flags.filter(flag => trusted.has(flag)) == row.flags.filter(flag => @is_trusted(flag))
+  }
+
+  links
 }
 
 // Returns the paired poles that can be relied on. There are at least two.

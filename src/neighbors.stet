@@ -9,20 +9,41 @@ pub data Neighbors { first: Size, second: Size, row: Size? }
 // are left out, and then every other two that have no third marker closer to both.
 pub fn among(markers: [Size], layout: Layout) -> List<Neighbors> {
   claim every ends in result { markers.has(ends.first) and markers.has(ends.second) }
+  claim every number, row in layout.rows {
+    links_all(result, row.flags.filter(flag => markers.has(flag)), number)
+  }
 
   is_included = Set.of(markers)
   var found = List<Neighbors>(), along_rows = Set<(Size, Size)>()
   for index, row in layout.rows {
+    invariant every number, done in layout.rows {
+      if number < index {
+        links_all(found, done.flags.filter(flag => markers.has(flag)), number)
+      }
+    }
+
     flags = row.flags.filter(flag => is_included.has(flag))
+    prove flags == row.flags.filter(flag => markers.has(flag))
+    spec earlier = found
     for i in 1..flags.size {
+      invariant earlier.is_prefix_of(found)
+      invariant every j in 1..i {
+        found.has(Neighbors { first: flags[j - 1], second: flags[j], row: index })
+      }
+
       (first, second) = (flags[i - 1], flags[i])
       found.push(Neighbors { first, second, row: index })
       along_rows.extend([(first, second), (second, first)])
     }
   }
 
+  spec in_rows = found
   for first in markers {
+    invariant in_rows.is_prefix_of(found)
+
     for second in close_markers(first, markers, layout.points) {
+      invariant in_rows.is_prefix_of(found)
+
       if first < second and not along_rows.has((first, second)) {
         found.push(Neighbors { first, second, row: none })
       }
@@ -30,6 +51,15 @@ pub fn among(markers: [Size], layout: Layout) -> List<Neighbors> {
   }
 
   found
+}
+
+// Whether each of a row's `flags` is listed with the one before it.
+pub spec fn links_all(found: [Neighbors], flags: [Size], row: Int) -> Bool {
+  every i in 1..flags.size {
+    any ends in found {
+      ends.first == flags[i - 1] and ends.second == flags[i] and ends.row == row
+    }
+  }
 }
 
 // Returns a marker's edges in the relative neighborhood graph. That graph is connected, so no crack

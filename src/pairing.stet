@@ -88,6 +88,10 @@ pub fn Pairing.join(edit self, earlier: Size, later: Size) -> Size? {
 
 // Returns the indexes of the earlier markers that have a partner.
 pub fn Pairing.paired(self) -> List<Size> {
+  claim every earlier: Size {
+    result.has(earlier) == (@partners.get(earlier) is some(some(_)))
+  }
+
   indexes_where(@partners, partner => partner is not none)
 }
 
