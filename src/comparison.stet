@@ -42,6 +42,9 @@ pub fn compare(before: [Marker], after: [Marker], limits: Limits = Limits {}) ->
 
   claim if succeeds and has_distinct_poles(before) { result.pairing.has_poles_paired(before.size) }
 
+  // No flag is paired with one that's outside the area where it was looked for.
+  claim if succeeds { matching.is_within_reach(result.pairing, result.targets) }
+
   // The stretches are the lengths that are unusual by the caller's limits, and nothing else.
   claim if succeeds {
     result.limits == limits

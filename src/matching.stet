@@ -14,6 +14,7 @@ const min_raise = 0.0001
 
 pub fn pair_flags(edit pairing: Pairing, targets: [Target]) {
   claim only_flags_changed(old pairing, pairing)
+  claim if is_within_reach(old pairing, targets) { is_within_reach(pairing, targets) }
 
   candidates =
     List.filled_by(targets.size, earlier => candidates_for(pairing, earlier, targets[earlier]))
@@ -26,7 +27,20 @@ pub spec fn only_flags_changed(was: Pairing, now: Pairing) -> Bool {
   }
 }
 
+// Whether each paired flag was found inside its target.
+pub spec fn is_within_reach(pairing: Pairing, targets: [Target]) -> Bool {
+  every earlier, partner in pairing.partners {
+    if partner is some(later) and pairing.before[earlier].pole is none {
+      targets.get(earlier) is some(target) and target.misfit(pairing.after[later].at.vector()) < 1.0
+    }
+  }
+}
+
 fn candidates_for(pairing: Pairing, earlier: Size, target: Target) -> List<Candidate> {
+  claim every choice in result {
+    pairing.after.get(choice.later) is some(marker) and target.misfit(marker.at.vector()) < 1.0
+  }
+
   var candidates = List<Candidate>()
   if not pairing.before[earlier].is_flag() { return candidates }
   for later, marker in pairing.after {
@@ -47,10 +61,12 @@ fn hold_auction(edit pairing: Pairing, candidates: [List<Candidate>]) {
   }
 
   claim only_flags_changed(old pairing, pairing)
+  claim only_candidates_joined(old pairing, pairing, candidates)
 
   var prices = List.filled(pairing.after.size, 0.0)
   var bidders = indexes_where(candidates, choices => not choices.is_empty())
   while bidders.pop() is some(bidder) {
+    invariant only_candidates_joined(old pairing, pairing, candidates)
     invariant every waiting in bidders {
       waiting < pairing.before.size and pairing.before[waiting].pole is none
     }
@@ -61,10 +77,22 @@ fn hold_auction(edit pairing: Pairing, candidates: [List<Candidate>]) {
   }
 }
 
+spec fn only_candidates_joined(was: Pairing, now: Pairing, candidates: [List<Candidate>]) -> Bool {
+  every earlier, partner in now.partners {
+    if partner is some(later) and was.partners.get(earlier) != some(partner) {
+      candidates.get(earlier) is some(choices) and any choice in choices { choice.later == later }
+    }
+  }
+}
+
 data Bid { later: Size, raise: F64 }
 
 // Returns none if going missing is the best choice.
 fn best_bid(choices: [Candidate], prices: [F64]) -> Bid? {
+  claim if result is some(bid) {
+    any choice in choices { choice.later == bid.later }
+  }
+
   var best: Size? = none, best_cost = missing_misfit, second_cost = missing_misfit
   for choice in choices {
     cost = choice.misfit + prices[choice.later]

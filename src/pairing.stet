@@ -37,6 +37,9 @@ pub proof fn no_marker_is_shared(pairing: Pairing, a: Size, b: Size) {
 pub fn Pairing.of_poles(before: [Marker], after: [Marker]) -> Pairing {
   claim result.before == before and result.after == after
   claim if has_distinct_poles(before) { result.has_poles_paired(before.size) }
+  claim every earlier, marker in before {
+    if marker.pole is none { result.partners[earlier] is none }
+  }
 
   var pairing = Pairing {
     before: copy before,
