@@ -88,3 +88,28 @@ test "nothing is measured to an ambiguous row" {
   links = comparison.compare(before, nudged(before, 0, 12, 25.0, 0.0)).links
   expect links.size >= 11 and links.all(link => link.ends.first >= 12 and link.ends.second >= 12)
 }
+
+test "a stretch doesn't carry on to another row, or past a length that's as it was" {
+  before = runway(flags: 8)
+  after = moved(before, at => at + vec2(F64([75.0, 225.0].count(edge => at.x > edge)), 0.0))
+  expect stretches_in(before, after) == [(1, 2), (4, 5), (9, 10), (12, 13)]
+}
+
+type Spot = Int where 0 <= it <= 20
+
+// Every marker beyond the crack moves straight away from it, so some neighbors must have parted.
+test "a crack is found at any angle, among any markers" (
+  spots: [(Spot, Spot); 6],
+  middle: Spot,
+  degrees: u16,
+) {
+  var before = runway(flags: 5)
+  for (x, y) in Set.of(spots) {
+    add_marker(edit before, F64(x) * 30.0 + 7.0, F64(y) * 30.0 + 95.0)
+  }
+
+  away = vec2(F64(degrees).to_radians().cos(), F64(degrees).to_radians().sin())
+  origin = vec2(F64(middle) * 10.0 + 3.0, 31.0)
+  after = moved(before, at => if away.dot(at - origin) > 0.0 { at + away * 0.9 } else { at })
+  expect not comparison.compare(before, after, strictest).stretches.is_empty()
+}

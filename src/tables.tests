@@ -1,5 +1,7 @@
 import ./geometry { Point }
+import ./limits { Limits }
 import ./report
+import ./runways { drifted, jittered, nudged, runway }
 
 // Two poles that stay where they are, and a flag on each of the other distinct spots.
 fn survey_of(spots: [Point]) -> List<Marker> {
@@ -38,4 +40,83 @@ test "so do surveys that are full of ties" (before: [(Cell, Cell); 20], after: [
     survey_of(before.map(((x, y)) => Point { east: x * 50_000, north: y % 3 * 50_000 })),
     survey_of(after.map(((x, y)) => Point { east: x * 25_000, north: y % 3 * 50_000 })),
   )
+}
+
+// Returns the lines under one of the report's headings.
+fn section(text: Str, title: Str) -> List<Text> {
+  block =
+    text.split_text("\n\n").first_where(block => block.starts_with(title)) else panic("{title}")
+  block.lines()[1..].map(line => "{line.trim()}")
+}
+
+fn millimeters(cell: Str) -> Int { cell.replace(".", "").to_int() else panic("it's a length") }
+
+// Some flags that move together, by so many decimeters.
+data Upset { first: FirstFlag, count: FlagCount, east: Decimeters, north: Decimeters }
+type FirstFlag = Int where 0 <= it < 32
+type FlagCount = Int where 1 <= it <= 8
+type Decimeters = Int where -250 <= it <= 250
+
+// The claims stop at the comparison, so this follows it into what's printed.
+test "the report and the tables give every finding, and none that rests on a guess" (
+  upsets: [Upset; 4],
+  seed: u16,
+) {
+  before = runway(rows: 4, flags: 10)
+  var after = jittered(before, 0.2, seed)
+  for upset in upsets {
+    (east, north) = (F64(upset.east) / 10.0, F64(upset.north) / 50.0)
+    after = nudged(after, upset.first, upset.first + upset.count, east, north)
+  }
+
+  chosen = Limits { strain: 0.3, noise: 0.25 }
+  compared = comparison.compare(before, drifted(after, 90.0, -40.0, F64(seed)), chosen)
+  text = report.text(compared)
+  markers = csv.rows(pairs(compared), ',')[1..]
+  measured = csv.rows(lengths(compared), ',')[1..]
+
+  // A marker's line is its index here.
+  expect measured.size == compared.links.size
+  for i, cells in measured {
+    link = compared.links[i]
+    expect cells[0] == "{link.ends.first}" and cells[1] == "{link.ends.second}"
+    (was, now) = (millimeters(cells[3]), millimeters(cells[4]))
+    expect (was, now, millimeters(cells[5])) == (link.before, link.after, now - was)
+    expect (cells[7] == "yes") == (((now - was).abs() - 250) * 1000 > was * 3)
+    expect [link.ends.first, link.ends.second].all(
+      end => markers[end][0] is "paired" | "out of line"
+    )
+  }
+
+  strained = section(text, "Unusual strain").chunks(3).list()
+  expect strained.size == compared.stretches.size
+  for i, stretch in compared.stretches {
+    links = stretch.links
+    expect strained[i][0].contains("(line {links[0].ends.first}) to ")
+    expect strained[i][0].ends_with("(line {links[links.size - 1].ends.second})")
+    verb = if links[0].after > links[0].before { "stretched" } else { "squeezed" }
+    expect strained[i][1].starts_with(verb)
+    expect every j in 1..links.size { links[j].ends.first == links[j - 1].ends.second }
+  }
+
+  doubts = section(text, "Ambiguous rows")
+  for number, row in compared.layout.rows {
+    is_ambiguous = compared.ambiguities[number] is not none
+    expect doubts.any(line => line.starts_with("row {number + 1} ")) == is_ambiguous
+    for flag in row.flags {
+      expect (markers[flag][0] is "ambiguous" | "maybe missing") == is_ambiguous
+      if is_ambiguous { expect markers[flag][10..].all(cell => cell.is_empty()) }
+    }
+  }
+
+  strays = section(text, "Out of line")
+  expect strays.size == compared.strays.size
+  for i, stray in compared.strays {
+    expect strays[i].contains("(line {stray.marker})")
+    expect strays[i].ends_with("probably replanted") == stray.is_replanted
+    expect markers[stray.marker][0] == if stray.is_replanted { "replanted" } else { "out of line" }
+  }
+
+  expect section(text, "New markers").map(line => line.contains("uncertain"))
+    == markers[before.size..].map(cells => cells[0] == "maybe new")
 }

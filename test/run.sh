@@ -26,3 +26,9 @@ expect_text err 'no such file or folder'
 
 expect_exit 0 "$PROGRAM" --help
 expect_text out usage
+
+# Lost output is an error, so that a cut-off report isn't taken for a clean one.
+if [ -w /dev/full ]; then
+  expect_exit 3 sh -c '"$PROGRAM" poles.csv poles.csv > /dev/full'
+  expect_text err 'the output is incomplete'
+fi
