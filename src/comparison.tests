@@ -222,3 +222,47 @@ test "an ambiguous row has no say in the drift" {
   before = runway()
   expect compare(before, nudged(before, 0, 12, 25.0, 0.0)).drift.shift.length() < 1e-6
 }
+
+test "an ambiguous row has no flags out of line" {
+  before = runway()
+  compared = compare(before, nudged(nudged(before, 0, 12, 25.0, 0.0), 5, 6, 0.0, 4.0))
+  expect ambiguous_rows(compared) == [true, false] and compared.strays.is_empty()
+}
+
+test "a new marker is in doubt only if it's a flag on an ambiguous row's line" {
+  before = runway()
+  var after = nudged(before, 0, 12, 25.0, 0.0)
+  add_marker(edit after, 690.0, 0.0)
+  add_marker(edit after, 710.0, 0.0)
+  add_marker(edit after, 225.0, 60.0)
+  add_marker(edit after, 200.0, 0.0, 9)
+  compared = compare(before, after)
+  expect [28, 29, 30, 31].map(later => compared.is_near_ambiguous_row(later))
+    == [true, false, false, false]
+}
+
+test "new poles halfway between lost flags aren't a slide" {
+  before = runway()
+  var after = without(before, [4, 5, 6])
+  for pole in 5..8 {
+    add_marker(edit after, F64(pole) * 50.0 - 25.0, 0.0, u64(pole))
+  }
+
+  expect ambiguous_rows(compare(before, after)) == [false, false]
+}
+
+test "a flag that's in no row is looked for within half the way to the nearest, or a meter" {
+  (gap, reach) = each((100.0, 50.0), (1.0, 1.0))
+  var before = runway()
+  add_marker(edit before, 310.0, 400.0)
+  add_marker(edit before, 310.0 + gap, 400.0)
+  expect is_truly_paired(compare(before, nudged(before, 28, 29, -0.9 * reach, 0.0)))
+  expect compare(before, nudged(before, 28, 29, -1.1 * reach, 0.0)).pairing.missing() == [28]
+}
+
+test "a flag with a close neighbor in its row is looked for within three quarters of that step" {
+  var before = runway(rows: 1, flags: 20)
+  add_marker(edit before, 970.0, 0.0)
+  expect is_truly_paired(compare(before, nudged(before, 24, 25, 14.0, 0.0)))
+  expect compare(before, nudged(before, 24, 25, 16.0, 0.0)).pairing.missing() == [24]
+}

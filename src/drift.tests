@@ -27,3 +27,10 @@ test "of three poles, only the one that moved is astray" {
 
   expect poles.map(pole => is_astray(pole, poles)) == [false, false, true]
 }
+
+test "a pole is astray once its distances have changed by over 20%" {
+  (meters, is_expected) = each((79.0, true), (81.0, false), (119.0, false), (121.0, true))
+  still = Track { from: vec2(0.0, 0.0), to: vec2(0.0, 0.0) }
+  pole = Track { from: vec2(100.0, 0.0), to: vec2(meters, 0.0) }
+  expect is_astray(pole, [still, pole]) == is_expected
+}

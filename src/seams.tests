@@ -140,3 +140,44 @@ test "a pole that stands by other flags has no say in a short row far from it" {
   for north in [120.0, 135.0, 150.0] { add_marker(edit before, 600.0, north) }
   expect is_settled(compare(before, nudged(before, 42, 43, 0.0, -20.0)))
 }
+
+// One row from east 0 to 1140, poles 1 and 2 off its west end, and pole 3 at this spot.
+fn row_with_pole(east: F64, north: F64) -> List<Marker> {
+  var markers = without(runway_with(:corners), List.filled_by(20, i => 20 + i) + [42, 43])
+  add_marker(edit markers, east, north, 3)
+  markers
+}
+
+// Whether the first row has a seam if pole 3 moves this far along it, and no other marker does.
+fn has_seam(before: [Marker], meters: F64) -> Bool {
+  pole = before.find_where(marker => marker.pole == 3) else panic("there's a pole 3")
+  after = drifted(nudged(before, pole, pole + 1, meters, 0.0), 0.0, 0.0, 90.0)
+  var pairing = Pairing.of_poles(before, after)
+  poles = pairing.paired()
+  layout = Layout.of(before)
+  for flag in layout.flags { _ = pairing.join(flag, flag) }
+  find(layout.rows[0], pairing, layout, drift.fit(pairing.tracks(poles[..2])), poles) is not none
+}
+
+test "a pole beside the row or beyond it may be up to two thirds of a spacing out" {
+  (east, north) = each((600.0, 50.0), (1180.0, -25.0), (4000.0, 0.0))
+  before = row_with_pole(east, north)
+  expect has_seam(before, each(-41.0, 41.0)) and not has_seam(before, each(-39.0, 39.0))
+}
+
+test "that's two thirds of the spacing, and not of a gap" {
+  before = without(row_with_pole(1180.0, -25.0), [1, 4, 6, 9, 11, 13, 16, 18])
+  expect has_seam(before, 41.0)
+}
+
+test "a pole that stands by another flag counts within a row's length, and no further" {
+  (east, is_counted) = each((1900.0, true), (2200.0, false))
+  var before = row_with_pole(east, 700.0)
+  add_marker(edit before, east, 750.0)
+  expect has_seam(before, 60.0) == is_counted
+}
+
+test "a row that stretched isn't a seam, though the ice out to a far pole didn't" {
+  before = row_with_pole(3000.0, 0.0)
+  expect is_settled(compare(before, moved(before, at => at + vec2(0.03 * min(at.x, 1140.0), 0.0))))
+}
