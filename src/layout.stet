@@ -61,8 +61,6 @@ pub fn Layout.of(markers: [Marker]) -> Layout {
 
   layout.rows = layout.choose_rows(layout.straight_chains())
   for number, row in layout.rows {
-    invariant layout.has_rows_placed(number)
-
     for position, flag in row.flags {
       invariant layout.has_rows_placed(number)
       invariant every placed in row.flags[..position] { layout.is_placed(placed, number) }

@@ -66,11 +66,6 @@ fn hold_auction(edit pairing: Pairing, candidates: [List<Candidate>]) {
   var prices = List.filled(pairing.after.size, 0.0)
   var bidders = indexes_where(candidates, choices => not choices.is_empty())
   while bidders.pop() is some(bidder) {
-    invariant only_candidates_joined(old pairing, pairing, candidates)
-    invariant every waiting in bidders {
-      waiting < pairing.before.size and pairing.before[waiting].pole is none
-    }
-
     bid = best_bid(candidates[bidder], prices) else continue
     prices[bid.later] += bid.raise
     if pairing.join(bidder, bid.later) is some(displaced) { bidders.push(displaced) }

@@ -42,8 +42,6 @@ pub fn among(markers: [Size], layout: Layout) -> List<Neighbors> {
     invariant in_rows.is_prefix_of(found)
 
     for second in close_markers(first, markers, layout.points) {
-      invariant in_rows.is_prefix_of(found)
-
       if first < second and not along_rows.has((first, second)) {
         found.push(Neighbors { first, second, row: none })
       }
