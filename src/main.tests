@@ -73,7 +73,7 @@ test "a row that crosses a wide rift is ambiguous, and the rift is still listed"
     output = run_on(rifted_row(0), rifted_row(45)).stdout
     expect output.contains("""
       Ambiguous rows
-        row 1  its movement jumps by 60.00 m from row 1 flag 7 (line 10) to row 1 flag 8 (line 11)
+        row 1  its movement jumps by 60.00 m from row 1 flag 8 (line 11) to pole 2 (line 3)
                not measured; to settle it, number the flag on each side of any rift in both surveys
 
       """)

@@ -87,7 +87,7 @@ fn seam_at(stations: [Station], split: Size, stretch: F64, spacing: F64) -> Seam
   lasting = jump(behind, ahead, stretch)
   limit = min_jump_in_spacings * spacing
   if lasting < limit and (adjacent < limit or lasting < limit / 4.0) { return none }
-  Seam { first: first.marker, second: second.marker, jump: max(adjacent, lasting) }
+  Seam { first: first.marker, second: second.marker, jump: adjacent }
 }
 
 // Returns the votes of one side's markers, which are given nearest first. A pole takes all the

@@ -89,6 +89,12 @@ test "the rows across a wide rift are ambiguous, and the poles still show it" {
     == [(40, 42, meters * 1000), (41, 43, meters * 1000)]
 }
 
+test "a seam names the two markers that the movement jumps between" {
+  before = runway_with(:corners)
+  ambiguity = compare(before, rifted(before, 570, 45)).ambiguities[0]
+  expect ambiguity is some(:seam(seam)) and (seam.first, seam.second) == (9, 11)
+}
+
 test "a rift of under a third of a spacing is measured" {
   before = runway_with(each(Poles.all))
   compared = compare(before, rifted(before, each(30, 570, 930), each(-19, 19)))
