@@ -8,9 +8,10 @@
 - **A row that moves by a whole spacing** against the poles looks exactly like one that lost a flag
   at one end and gained one at the other. It's reported as the latter, since the poles say so.
   Likewise, a wide rift that has no pole beyond it reads as a lost flag and a narrow rift.
-- **How wide a rift puts a row in doubt?** If poles stand on both sides of it, two thirds of a
-  spacing always does, even where the best guess is right. Numbering the flag on each side settles
-  it, unless the rift is so near most of the poles that those two count as astray.
+- **How wide a rift puts a row in doubt?** With poles on both sides, it's two thirds of a spacing,
+  even where the best guess is right. A narrower one is measured unless the pairing slipped or is a
+  close call. Numbering the flag on each side settles it, unless the rift is so near most of the
+  poles that those two count as astray.
 - **What is the spacing of a row with many gaps?** It's the step that explains the row with the
   fewest lost flags, where a flag that's out of step counts as eight lost ones. So a short row with
   one extra flag halfway between two others is taken to have half the spacing.
@@ -37,6 +38,7 @@
   paired, but is listed as out of line and isn't used. If fewer than two poles are left, the surveys
   are refused. A smaller move of a pole, or of a flag that's in no row, shows as strain.
 - A row is three or more flags in a nearly straight line. It carries on past three lost flags.
+  A lone flag that's roughly ahead of its end may join it from much further off.
   Longer rows get their flags first. Rows are numbered in the earlier file's order.
 - A flag is looked for within three quarters of a spacing along its row, and about halfway to the
   next row sideways. One that's in no row is looked for within half the way to the nearest flag.
@@ -44,9 +46,10 @@
 - A whole row is ambiguous if any three of its flags together could be slid, as beyond a rift. A
   missing flag counts among them if any flag stands about halfway to the next one's place. If
   most of the row is a third of a spacing out, one flag that could be slid is enough.
-- A row is also ambiguous if its movement along itself jumps by two thirds of a spacing, from three
-  flags to the next three or to a pole. A pole counts if it's on the row, beyond its end or some
-  flag's nearest, unless it's over a row's length away and has other flags three times closer.
+- A row is also ambiguous if its movement along itself jumps by two thirds of a spacing, between
+  flags or from a flag to a pole, unless it comes straight back, as at a replanted flag. A pole
+  counts if it's on the row, beyond its end or some flag's nearest, unless it's over a row's length
+  away and has other flags three times closer.
 - An ambiguous row has no lengths, no flags out of line and no say in the drift. Its missing flags,
   and new ones on its line up to three steps past its ends, are marked as uncertain. `--show pairs`
   gives the best guess at its pairs, marked as such.

@@ -40,22 +40,42 @@ tenth of a second, and ten thousand take under ten seconds.
 
 ## What's proved
 
+These hold for any two surveys that are accepted. They're about the comparison, from the markers
+that were read to the findings. That good surveys are accepted, and that the findings are printed,
+is only tested.
+
 - No marker is paired with two others. A pole pairs only with its own number, and a flag only with a
   flag. The matcher is held to this by a check each time it makes a pair.
 - A pole whose number is in both surveys is always paired.
 - The missing markers and the new ones are exactly those that weren't paired.
-- If two paired markers were only shifted and rotated, to within a millimeter on each axis, the
-  length between them isn't unusual, whatever the options. That the right flags get paired is only
-  tested.
-- Each length is right to the millimeter. Every one that changed by more than the limit is in a
-  stretch to inspect, and no other is. Choosing the neighbors is only tested.
-- Given how far a row's flags are from their expected places, as paired and as slid, a slide that
-  leaves them at most twice as far out in total is a close call. Working out those distances, and
-  marking the row as ambiguous, are only tested.
+- A flag is only paired inside the area where it was looked for. Where that area is, and that it
+  reaches three quarters of a spacing, are only tested.
+- If every marker and its partner differ by the same shift and rotation, to within a millimeter on
+  each axis, there's no stretch to inspect, whatever the options. That the right flags get paired is
+  only tested.
+- Each length is between two paired markers, and is right to the millimeter. The stretches to
+  inspect hold every length that changed by more than your limits, and no other.
+- Along a row that isn't ambiguous, each paired flag is measured to the next, stepping over those
+  that are called replanted. Choosing those, and the neighbors off the rows, is only tested.
+- A row is ambiguous if three paired flags in a row each stand at most twice as far from where the
+  next was expected as from their own places. Working out the expected places is only tested, and so
+  are the other reasons for doubt: a whole row's slide, and a jump at a wide rift.
+- When a row is ambiguous because it could be slid, the distances given for the slide add up to at
+  most twice those as paired.
+- Nothing is measured to a flag of an ambiguous row, or to a marker that's called replanted. This
+  relies on no flag being in two rows, which is checked on every run.
 
 ## What's only tested
 
-The drift, finding the rows, choosing each flag's partner, flags out of line, reading the files and
-wording the output. The tests use made-up runways whose true pairs are known, with stretch, noise,
-cracks, and lost and replanted flags. The matcher and the choice of neighbors are also compared with
-brute force. It hasn't been tried on a real survey.
+The drift, finding the rows and their spacing, choosing each flag's partner, flags out of line,
+reading the files and wording the output. The tests use made-up runways whose true pairs are known,
+with stretch, noise, cracks, rifts, gaps, and lost and replanted flags. The matcher and the choice
+of neighbors are also compared with brute force, and the report and the tables with the findings.
+It hasn't been tried on a real survey.
+
+Across a rift of up to two spacings, with poles off both ends of the row, the tests find no flag
+taken for another unless its row is ambiguous. That can still happen without a warning:
+
+- beyond the last pole, or in a piece of a row that a long gap has cut off from the poles
+- if the rift is over a spacing and a half wide, and the only poles are so far out to the sides that
+  it skews the rotation
