@@ -113,3 +113,12 @@ test "a crack is found at any angle, among any markers" (
   after = moved(before, at => if away.dot(at - origin) > 0.0 { at + away * 0.9 } else { at })
   expect not comparison.compare(before, after, strictest).stretches.is_empty()
 }
+
+// The east end has no pole beyond it, so only the flags can show a crack there.
+fn open_ended_runway() -> List<Marker> { runways.without(runway(), [26, 27]) }
+
+test "a crack that opened and slipped sideways is found before a row's last two flags" {
+  before = open_ended_runway()
+  after = moved(before, at => if at.x > 475.0 { at + vec2(10.0, 1.5) } else { at })
+  expect stretches_in(before, after) == [(9, 10), (21, 22)]
+}
