@@ -122,3 +122,20 @@ test "a crack that opened and slipped sideways is found before a row's last two 
   after = moved(before, at => if at.x > 475.0 { at + vec2(10.0, 1.5) } else { at })
   expect stretches_in(before, after) == [(9, 10), (21, 22)]
 }
+
+test "every row's crack is in a stretch, wherever it is and however it slipped" {
+  before = open_ended_runway()
+  edge = F64(each(0..11)) * 50.0 + 25.0
+  slip = vec2(each(-2.0, 0.7, 10.0), each(-4.0, 0.0, 1.5))
+  after = moved(before, at => if at.x > edge { at + slip } else { at })
+
+  // Listing the flags backward puts the open end at the start of each row.
+  listed = if each(false, true) { before.reversed() } else { before }
+  compared = comparison.compare(listed, drifted(after, -250.0, 610.0, 12.0))
+  is_beyond = listed.map(marker => marker.at.vector().x > edge)
+  for row in 0..2 {
+    expect compared.stretches.flat_map(stretch => stretch.links).any(link => {
+      link.ends.row == row and is_beyond[link.ends.first] != is_beyond[link.ends.second]
+    })
+  }
+}
