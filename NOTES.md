@@ -56,7 +56,8 @@
 - One or two flags that moved over `--offset` without their neighbors are "probably replanted". They
   have no say in the drift, and lengths step over them, as they do over missing flags. Three or more
   that moved sideways together are a bend in the row, and are still measured.
-- A row's end flag that moved along the row shows as strain, since a crack would look the same.
+- A row's end flag that moved along the row shows as strain, since a crack would look the same. If
+  it moved sideways too, it's listed as a bend, and not as replanted.
 - Neighbors are flags that are next to each other in a row, and any two markers that have no third
   closer to both. Only their distance is measured, so one row sliding a little past another isn't
   strain.

@@ -3,7 +3,8 @@ import vectors { vec2 }
 import ./drift { Drift }
 import ./geometry { Vector, distance }
 import ./layout { Row }
-import ./lists { median }
+import ./limits { Limits }
+import ./lists { indexes_where, median }
 import ./pairing { Pairing }
 
 // A marker that moved by `offset` more than it should have. It's taken to be replanted if its
@@ -13,8 +14,9 @@ pub data Stray { marker: Size, offset: Vector, is_replanted: Bool }
 // A flag is compared with this many on each side, so that two in a row can be found replanted.
 const side_count = 2
 
-// Returns the row's paired flags that are out of line by more than `limit` meters.
-pub fn strays(row: Row, pairing: Pairing, drift: Drift, limit: F64) -> List<Stray> {
+// Returns the row's paired flags that are out of line by more than the limit.
+pub fn strays(row: Row, pairing: Pairing, drift: Drift, limits: Limits) -> List<Stray> {
+  limit = geometry.meters(limits.offset.units)
   flags = row.flags.filter(flag => pairing.partners[flag] is not none)
   if flags.size < 3 { return [] }  // Two flags are always in line.
 
@@ -29,14 +31,18 @@ pub fn strays(row: Row, pairing: Pairing, drift: Drift, limit: F64) -> List<Stra
   along = without_trend(stations, forward)
   across = without_trend(stations, tracks.map(track => direction.cross(drift.leftover(track))))
 
-  var found = List<Stray>()
-  for i, marker in flags {
+  jumps = List.filled_by(flags.size, i => {
     // A steady stretch can make a replanted flag's neighbors stand out, and taking the trend away
     // can do the same to the edge of a stretched zone. A real jump shows either way.
     jump_along = smaller(jump_between(along, i), jump_between(forward, i))
-    jump = vec2(jump_along, jump_among(across, i))
-    if jump.length() > limit {
-      found.push(Stray { marker, offset: jump.rotate(direction), is_replanted: true })
+    vec2(jump_along, jump_among(across, i))
+  })
+
+  steady = indexes_where(jumps, jump => jump.length() <= limit)
+  var found = List<Stray>()
+  for i, marker in flags {
+    if jumps[i].length() > limit and not is_beyond_crack(i, steady, stations, forward, limits) {
+      found.push(Stray { marker, offset: jumps[i].rotate(direction), is_replanted: true })
     } else if across[i].abs() > limit {
       found.push(Stray {
         marker,
@@ -47,6 +53,20 @@ pub fn strays(row: Row, pairing: Pairing, drift: Drift, limit: F64) -> List<Stra
   }
 
   found
+}
+
+// Lengths step over a replanted flag, but at a row's end there's nothing to step to. So a flag
+// that's past all the steady ones, and has moved along the row too, is left to show as strain.
+fn is_beyond_crack(
+  i: Size,
+  steady: [Size],
+  stations: [F64],
+  forward: [F64],
+  limits: Limits,
+) -> Bool {
+  (some(first), some(last)) = (steady.first(), steady.last()) else return true
+  inner = if i < first { first } else if i > last { last } else { return false }
+  (forward[i] - forward[inner]).abs() > limits.usual_change((stations[i] - stations[inner]).abs())
 }
 
 fn smaller(a: F64, b: F64) -> F64 {

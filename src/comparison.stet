@@ -2,7 +2,6 @@
 import ./alignment { Stray }
 import ./drift { Drift }
 import ./forecast { Target }
-import ./geometry
 import ./layout { Layout }
 import ./limits { Limits }
 import ./matching
@@ -190,7 +189,7 @@ pub fn Comparison.is_near_ambiguous_row(self, later: Size) -> Bool {
 fn Comparison.stray_flags(self) -> List<Stray> {
   @layout.rows
     .filter(row => not @is_in_ambiguous_row(row.flags[0]))
-    .flat_map(row => alignment.strays(row, @pairing, @drift, geometry.meters(@limits.offset.units)))
+    .flat_map(row => alignment.strays(row, @pairing, @drift, @limits))
 }
 
 fn Comparison.stray_poles(self, steady: [Size]) -> List<Stray> {

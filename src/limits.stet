@@ -12,3 +12,10 @@ pub data Limits {
   strain: Percent = 0.2,  // its units are parts per million
   noise: Noise = 0.1,     // in meters, so its units are millimeters
 }
+
+// Returns how far a length can change before that's unusual. Both are in meters.
+pub fn Limits.usual_change(self, length: F64) -> F64 {
+  F64(@noise.units) / 1000.0 + length * F64(@strain.units) / 1_000_000.0
+}
+
+expect Limits { strain: 1, noise: 0.25 }.usual_change(50.0) == 0.75
