@@ -68,3 +68,14 @@ test "a pole that's far from its place is listed" {
   before = runway()
   expect strays_in(before, nudged(before, 24, 25, -900.0, 0.0)) == [(24, true)]
 }
+
+test "a row's end that swung sideways is a bend, right to its last flag" {
+  before = runway(rows: 1, flags: 20)
+  after = moved(before, at => at + vec2(0.0, 0.024 * max(at.x - 700.0, 0.0)))
+  expect strays_in(before, after) == List.filled_by(5, i => (Size(15 + i), false))
+}
+
+test "three flags that turned together are still in line" {
+  before = runway(rows: 1, flags: 3)
+  expect strays_in(before, nudged(nudged(before, 0, 1, 0.0, -2.0), 2, 3, 0.0, 2.0)).is_empty()
+}
