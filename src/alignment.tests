@@ -79,3 +79,26 @@ test "three flags that turned together are still in line" {
   before = runway(rows: 1, flags: 3)
   expect strays_in(before, nudged(nudged(before, 0, 1, 0.0, -2.0), 2, 3, 0.0, 2.0)).is_empty()
 }
+
+type RowSize = Int where 3 <= it <= 20
+type Millimeters = Int where -200 <= it <= 200
+type Permille = Int where -30 <= it <= 30
+
+// The row turns against its poles, and from some flag on, each step veers a little further.
+test "no flag is called replanted if the ice only turned its row and bent it smoothly" (
+  flags: RowSize,
+  turn: Permille,
+  start: u8,
+  veer: Millimeters,
+  is_backward: Bool,
+) {
+  before = runway(rows: 1, flags: flags)
+  var after = copy before
+  for flag in 0..flags {
+    steps = max(flag - Int(start) % flags, 0)
+    after[flag].at.north = flag * 50 * turn + steps * (steps + 1) / 2 * veer
+  }
+
+  listed = if is_backward { before.reversed() } else { before }
+  expect strays_in(listed, after).all(((_, is_replanted)) => not is_replanted)
+}
