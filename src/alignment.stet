@@ -35,7 +35,10 @@ pub fn strays(row: Row, pairing: Pairing, drift: Drift, limits: Limits) -> List<
     // A steady stretch can make a replanted flag's neighbors stand out, and taking the trend away
     // can do the same to the edge of a stretched zone. A real jump shows either way.
     jump_along = smaller(jump_between(along, i), jump_between(forward, i))
-    vec2(jump_along, jump_among(across, i))
+    vec2(
+      jump_along,
+      if ends_bend(stations, across, i, limit) { 0.0 } else { jump_among(across, i) },
+    )
   })
 
   steady = indexes_where(jumps, jump => jump.length() <= limit)
@@ -87,10 +90,36 @@ fn jump_among(values: [F64], i: Size) -> F64 {
   values[i] - median(values[first..first + count])
 }
 
+// At a row's end the nearest values are all on one side, so a steady bend looks like a jump. This
+// returns whether an end flag, and any between it and the rest of the row, carry on that bend.
+fn ends_bend(stations: [F64], values: [F64], i: Size, limit: F64) -> Bool {
+  if values.size < side_count + 2 { return false }
+  from_end = min(i, values.size - 1 - i)
+  inward = if from_end == i { 1 } else { -1 }
+  for step in 0..side_count - from_end {
+    here = i + step * inward
+    slope = slope_between(stations, values, here + inward, here + 2 * inward)
+    expected = values[here + inward] + slope * (stations[here] - stations[here + inward])
+    if (values[here] - expected).abs() > limit { return false }
+  }
+
+  from_end < side_count
+}
+
+fn slope_between(stations: [F64], values: [F64], a: Int, b: Int) -> F64 {
+  (values[b] - values[a]) / (stations[b] - stations[a])
+}
+
 // Takes away the straight line that most of the values follow. `stations` must be rising.
 fn without_trend(stations: [F64], values: [F64]) -> List<F64> {
-  // With three values, a line through any two would do, and could blame the wrong one.
-  slope = if values.size > 3 { repeated_median_slope(stations, values) } else { 0.0 }
+  // With three values, a line through any two would do, and could blame the wrong one. So only the
+  // slope that both steps share is taken away.
+  slope = if values.size > 3 {
+    repeated_median_slope(stations, values)
+  } else {
+    median([0.0, slope_between(stations, values, 0, 1), slope_between(stations, values, 1, 2)])
+  }
+
   level = List.filled_by(values.size, i => values[i] - slope * stations[i])
   middle = median(level)
   level.map(value => value - middle)
@@ -104,8 +133,9 @@ fn repeated_median_slope(stations: [F64], values: [F64]) -> F64 {
   for i in 0..values.size {
     var slopes = List<F64>()
     for j in 0..values.size {
-      run = stations[j] - stations[i]
-      if run.abs() >= min_run { slopes.push((values[j] - values[i]) / run) }
+      if (stations[j] - stations[i]).abs() >= min_run {
+        slopes.push(slope_between(stations, values, i, j))
+      }
     }
 
     medians.push(median(slopes))
