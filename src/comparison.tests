@@ -266,3 +266,17 @@ test "a flag with a close neighbor in its row is looked for within three quarter
   expect is_truly_paired(compare(before, nudged(before, 24, 25, 14.0, 0.0)))
   expect compare(before, nudged(before, 24, 25, 16.0, 0.0)).pairing.missing() == [24]
 }
+
+// Two rows of 20 flags, and only two poles, which face each other across the runway at this spot.
+fn runway_with_gate(spacing: F64, width: F64, east: F64) -> List<Marker> {
+  var markers = runway(2, 20, spacing, width).filter(marker => marker.is_flag())
+  add_marker(edit markers, east, -10.0, 1)
+  add_marker(edit markers, east, width + 10.0, 2)
+  markers
+}
+
+test "one of two close poles that moved 2 m doesn't pair a row with the one beside it" {
+  before = runway_with_gate(150.0, 45.0, -40.0)
+  compared = compare(before, nudged(before, 40, 41, 2.0, 0.0))
+  expect is_truly_paired(compared) and ambiguous_rows(compared) == [false, false]
+}
