@@ -280,3 +280,23 @@ test "one of two close poles that moved 2 m doesn't pair a row with the one besi
   compared = compare(before, nudged(before, 40, 41, 2.0, 0.0))
   expect is_truly_paired(compared) and ambiguous_rows(compared) == [false, false]
 }
+
+type Decimeters = Int where -50 <= it <= 50
+type Shear = Int where -50 <= it <= 50  // in thousandths
+
+test "finds the true pairs when the poles turned and the rows didn't" (
+  slip: (Decimeters, Decimeters),
+  shear: Shear,
+  lost: [FlagIndex; 4],
+  degrees: u16,
+  seed: u16,
+) {
+  (spacing, width) = each((50.0, 60.0), (150.0, 45.0))
+  planted = jittered(runway_with_gate(spacing, width, each(-0.5, 9.5) * spacing), 0.5, seed)
+  slipped = nudged(planted, 40, 41, F64(slip.0) / 10.0, F64(slip.1) / 10.0)
+  sheared = moved(slipped, at => at + vec2(at.y * F64(shear) / 1000.0, 0.0))
+  after = jittered(drifted(sheared, 730.0, -410.0, F64(degrees)), 0.05, seed + 1)
+  gone = lost.filter(line => line < 40)
+  compared = compare(planted, shuffled(without(after, gone.map(line => Int(line))), seed))
+  expect is_truly_paired(compared) and not ambiguous_rows(compared).has(true)
+}
