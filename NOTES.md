@@ -43,6 +43,8 @@
 - A flag is looked for within three quarters of a spacing along its row, and about halfway to the
   next row sideways. One that's in no row is looked for within half the way to the nearest flag.
   The reach is never under a meter. A flag that moved further is listed as missing and as new.
+- The search starts from the poles' rotation. If the longest row's rotation is within 15 degrees of
+  that, and finds at least three more flags, it's used instead.
 - A whole row is ambiguous if any three of its flags together could be slid, as beyond a rift. A
   missing flag counts among them if any flag stands about halfway to the next one's place. If
   most of the row is a third of a spacing out, one flag that could be slid is enough.

@@ -1,7 +1,7 @@
 // Runs each stage of the comparison in turn.
 import ./alignment { Stray }
 import ./drift { Drift }
-import ./forecast { Target }
+import ./forecast { Forecast, Target }
 import ./layout { Layout }
 import ./limits { Limits }
 import ./matching
@@ -92,16 +92,15 @@ pub fn compare(before: [Marker], after: [Marker], limits: Limits = Limits {}) ->
 
   var pairing = Pairing.of_poles(before, after)
   poles = steady_poles(pairing)
-  pole_drift = drift.fit(pairing.tracks(poles))
   layout = Layout.of(before)
-  targets = forecast.targets(pairing, layout, pole_drift, poles)
+  Forecast { drift: first_drift, targets } = Forecast.of(pairing, layout, poles)
   matching.pair_flags(edit pairing, targets)
   ambiguities = layout.rows.map(row => {
     sliding.find(row, pairing, targets).map(call => Ambiguity.close_call(call))
-      else seams.find(row, pairing, layout, pole_drift, poles).map(seam => Ambiguity.seam(seam))
+      else seams.find(row, pairing, layout, first_drift, poles).map(seam => Ambiguity.seam(seam))
   })
 
-  var compared = Comparison { limits, layout, pairing, targets, ambiguities, drift: pole_drift }
+  var compared = Comparison { limits, layout, pairing, targets, ambiguities, drift: first_drift }
   compared.strays = compared.stray_flags() + compared.stray_poles(poles)
   trusted = compared.trusted_markers()
   compared.drift = drift.fit(pairing.tracks(trusted))

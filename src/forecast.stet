@@ -37,6 +37,13 @@ const max_anchor_misfit = 1.0 / 3.0
 const voters = 3
 const max_voter_distance_ratio = 3.0
 
+// The rows may have turned by up to 15 degrees against the poles.
+const max_turn_sine = 0.26
+
+// The rows' rotation has to find this many more flags than the poles' does. Otherwise an end flag
+// that was replanted could turn the whole forecast toward itself.
+const min_gain = 3
+
 // `leftovers` holds each anchor's movement beyond the drift.
 type Field {
   layout: Layout,
@@ -46,10 +53,41 @@ type Field {
   leftovers: Map<Size, Vector>,
 }
 
-// Returns a target for each earlier marker. `poles` are the paired poles to start from.
-pub fn targets(pairing: Pairing, layout: Layout, drift: Drift, poles: [Size]) -> List<Target> {
+// `targets` has one for each earlier marker, and `drift` is what they started from.
+pub data Forecast { drift: Drift, targets: List<Target> }
+
+// `poles` are the paired poles to start from.
+pub fn Forecast.of(pairing: Pairing, layout: Layout, poles: [Size]) -> Forecast {
   require poles.size >= 2
 
+  var field = Field.of(pairing, layout, drift.fit(pairing.tracks(poles)), poles)
+
+  // Poles that stand close together give a poor rotation, since a meter between them turns the
+  // whole runway. So if flags weren't found, the rows' own rotation gets a try.
+  anchors_to_win = field.anchors.size + min_gain
+  if anchors_to_win <= poles.size + layout.flags.size
+      and turned_with_rows(field.drift, layout, Layout.of(pairing.after)) is some(turned) {
+    other = Field.of(pairing, layout, turned, poles)
+    if other.anchors.size >= anchors_to_win { field = other }
+  }
+
+  Forecast {
+    drift: field.drift,
+    targets: List.filled_by(layout.points.size, marker => field.target(marker)),
+  }
+}
+
+// Turns a drift so that the earlier survey's longest row lies along the longest later row that runs
+// roughly the same way. Returns none if there are no such rows.
+fn turned_with_rows(drift: Drift, earlier: Layout, later: Layout) -> Drift? {
+  expected = (try earlier.rows.max_by(row => row.flags.size)).direction.rotate(drift.turn)
+  parallel = later.rows.filter(row => expected.cross(row.direction).abs() <= max_turn_sine)
+  line = (try parallel.max_by(row => row.flags.size)).direction
+  found = if expected.dot(line) < 0.0 { -line } else { line }
+  Drift { ..drift, turn: drift.turn.rotate(vec2(expected.dot(found), expected.cross(found))) }
+}
+
+fn Field.of(pairing: Pairing, layout: Layout, drift: Drift, poles: [Size]) -> Field {
   sightings = indexes_where(pairing.after, marker => marker.is_flag())
     .map(later => pairing.after[later].at.vector())
   var field = Field { layout, drift, poles: Set.of(poles), anchors: [], leftovers: Map() }
@@ -76,7 +114,7 @@ pub fn targets(pairing: Pairing, layout: Layout, drift: Drift, poles: [Size]) ->
     }
   }
 
-  List.filled_by(layout.points.size, marker => field.target(marker))
+  field
 }
 
 // A flag that's still to be looked for, and its distance to the nearest anchor.

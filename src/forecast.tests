@@ -3,8 +3,7 @@ import ./survey { Marker }
 
 fn targets_for(before: [Marker], after: [Marker]) -> List<Target> {
   poles = Pairing.of_poles(before, after)
-  overall = drift.fit(poles.paired().map(pole => poles.track(pole)))
-  targets(poles, Layout.of(before), overall, poles.paired())
+  Forecast.of(poles, Layout.of(before), poles.paired()).targets
 }
 
 test "follows a stretch that adds up to more than a spacing" {
