@@ -187,3 +187,17 @@ test "a row that stretched isn't a seam, though the ice out to a far pole didn't
   before = row_with_pole(3000.0, 0.0)
   expect is_settled(compare(before, moved(before, at => at + vec2(0.03 * min(at.x, 1140.0), 0.0))))
 }
+
+// Only the two poles off the west end are left, so nothing stands beyond a rift.
+fn open_ended_runway() -> List<Marker> { without(runway_with(:corners), [42, 43]) }
+
+test "a wide rift beyond the last pole isn't taken for a lost flag and a squeeze" {
+  before = open_ended_runway()
+  expect wrong_guesses(compare(before, rifted(before, 750, 45))) == []
+}
+
+test "nor is one in a piece of a row that long gaps cut off from the poles" {
+  gaps = [9, 10, 11, 12, 21, 22, 23, 24]
+  before = without(runways.runway(2, 30, 60.0, 60.0), gaps + gaps.map(flag => flag + 30))
+  expect wrong_guesses(compare(before, rifted(before, 930, 45))) == []
+}
