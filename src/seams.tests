@@ -201,3 +201,24 @@ test "nor is one in a piece of a row that long gaps cut off from the poles" {
   before = without(runways.runway(2, 30, 60.0, 60.0), gaps + gaps.map(flag => flag + 30))
   expect wrong_guesses(compare(before, rifted(before, 930, 45))) == []
 }
+
+type InnerGap = Int where 0 <= it < 19
+type Width = Int where 0 <= it <= 135
+
+// A rift that's a whole number of spacings wide leaves no jump, so it can't be told from lost flags
+// and new ones. NOTES.md puts that to the owner.
+test "with no pole beyond it, a rift that leaves a jump gives no wrong pair without a warning" (
+  gap: InnerGap,
+  meters: Width,
+  stretch: Permille,
+  is_backward: Bool,
+  degrees: u16,
+  seed: u16,
+) {
+  if (meters - 60).abs() < 6 or (meters - 120).abs() < 6 { return }
+  before = jittered(open_ended_runway(), 1.0, seed)
+  opened = rifted(before, gap * 60 + 30, meters)
+  stretched = moved(opened, at => vec2(at.x * (1.0 + F64(stretch) / 1000.0), at.y))
+  after = jittered(drifted(stretched, 300.0, -700.0, F64(degrees)), 0.05, seed + 1)
+  expect wrong_guesses(compare(if is_backward { before.reversed() } else { before }, after)) == []
+}
