@@ -7,7 +7,9 @@
   and two thirds of a spacing from its expected place.
 - **A row that moves by a whole spacing** against the poles looks exactly like one that lost a flag
   at one end and gained one at the other. It's reported as the latter, since the poles say so.
-  Likewise, a wide rift that has no pole beyond it reads as a lost flag and a narrow rift.
+- **Must there be a pole beyond each end of the runway?** It isn't required. But without one, a rift
+  that's a whole number of spacings wide reads as lost flags and new ones. If the row's last flag
+  was lost too, any wide rift reads as a lost flag and a narrow crack. Neither gives a warning.
 - **How wide a rift puts a row in doubt?** With poles on both sides, it's two thirds of a spacing,
   even where the best guess is right. A narrower one is measured unless the pairing slipped or is a
   close call. Numbering the flag on each side settles it, unless the rift is so near most of the
@@ -52,6 +54,8 @@
   flags or from a flag to a pole, unless it comes straight back, as at a replanted flag. A pole
   counts if it's on the row, beyond its end or some flag's nearest, unless it's over a row's length
   away and has other flags three times closer.
+- With no such pole beyond it, a jump of a twentieth of a spacing is enough, if sliding the rest of
+  the row outward by one or two flags would find more of them.
 - An ambiguous row has no lengths, no flags out of line and no say in the drift. Its missing flags,
   and new ones on its line up to three steps past its ends, are marked as uncertain. `--show pairs`
   gives the best guess at its pairs, marked as such.

@@ -74,8 +74,10 @@ of neighbors are also compared with brute force, and the report and the tables w
 It hasn't been tried on a real survey.
 
 Across a rift of up to two spacings, with poles off both ends of the row, the tests find no flag
-taken for another unless its row is ambiguous. That can still happen without a warning:
+taken for another unless its row is ambiguous. That can still happen without a warning where a row
+has no pole close beyond the rift, if:
 
-- beyond the last pole, or in a piece of a row that a long gap has cut off from the poles
-- if the rift is over a spacing and a half wide, and the only poles are so far out to the sides that
-  it skews the rotation
+- the rift is about a whole number of spacings wide, or flags at the rift or the row's end were lost
+- the rift is in a gap so long that it splits the row in two
+- the ice closed by two thirds of a spacing or more, instead of opening
+- the rift is well over a spacing wide, and the only poles are far out to the sides

@@ -93,14 +93,17 @@ pub fn compare(before: [Marker], after: [Marker], limits: Limits = Limits {}) ->
   var pairing = Pairing.of_poles(before, after)
   poles = steady_poles(pairing)
   layout = Layout.of(before)
-  Forecast { drift: first_drift, targets } = Forecast.of(pairing, layout, poles)
+  forecast = Forecast.of(pairing, layout, poles)
+  targets = forecast.targets
   matching.pair_flags(edit pairing, targets)
   ambiguities = layout.rows.map(row => {
-    sliding.find(row, pairing, targets).map(call => Ambiguity.close_call(call))
-      else seams.find(row, pairing, layout, first_drift, poles).map(seam => Ambiguity.seam(seam))
+    if sliding.find(row, pairing, targets) is some(call) { return some(Ambiguity.close_call(call)) }
+    seam = seams.find(row, pairing, layout, forecast.drift, poles)
+      else seams.find_open(row, pairing, layout, forecast, poles)
+    seam.map(found => Ambiguity.seam(found))
   })
 
-  var compared = Comparison { limits, layout, pairing, targets, ambiguities, drift: first_drift }
+  var compared = Comparison { limits, layout, pairing, targets, ambiguities, drift: forecast.drift }
   compared.strays = compared.stray_flags() + compared.stray_poles(poles)
   trusted = compared.trusted_markers()
   compared.drift = drift.fit(pairing.tracks(trusted))

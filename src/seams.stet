@@ -3,8 +3,10 @@
 // The forecast can step over a wide rift by taking each flag beyond it for the next one. Those
 // flags then stand just where they're expected, so a slide looks like a poor fit. But where they
 // meet a pole, or flags that were followed from another pole, the movement jumps by a whole
-// spacing.
+// spacing. If no pole stands beyond the rift, the signs are a smaller jump, with a missing flag
+// beside it and a new one past the row's end.
 import ./drift { Drift }
+import ./forecast { Forecast, Target }
 import ./geometry { distance }
 import ./layout { Layout, Row }
 import ./lists { median }
@@ -24,13 +26,103 @@ const side_size = 3
 // A pole that has other flags this many times closer is on their ice, and not on this row's.
 const max_pole_distance_ratio = 3.0
 
+// A jump this small is enough to show that the ice broke, and so might have broken further.
+const min_break_in_spacings = 0.05
+
+// The flags beyond such a break are slid by up to this many spacings.
+const max_slide = 2
+
 // How far along the row a marker stood, and how far it moved that way beyond the drift.
 data Station { marker: Size, is_pole: Bool, at: F64, movement: F64 }
 
 // Returns the row's widest seam. `poles` are the paired poles that can be relied on.
 pub fn find(row: Row, pairing: Pairing, layout: Layout, drift: Drift, poles: [Size]) -> Seam? {
+  stations = stations_along(row, pairing, layout, drift, poles)
+  stretch = usual_stretch(stations)
+  List
+    .filled_by(stations.size, split => seam_at(stations, split, stretch, row.spacing))
+    .filter_map(seam => seam)
+    .max_by(seam => seam.jump)
+}
+
+// Returns a break in the row that has no pole beyond it, if more of the flags beyond it would be
+// found by taking it to be a spacing or two wider.
+pub fn find_open(
+  row: Row,
+  pairing: Pairing,
+  layout: Layout,
+  forecast: Forecast,
+  poles: [Size],
+) -> Seam? {
+  stations = stations_along(row, pairing, layout, forecast.drift, poles)
+  stretch = usual_stretch(stations)
+  for (outward, ordered) in [(1.0, stations), (-1.0, stations.reversed())] {
+    breaks = breaks_past_poles(ordered, stretch, row.spacing)
+    if breaks.is_empty() { continue }
+    for steps in 1..=max_slide {
+      slide = outward * F64(steps) * row.spacing
+      gains = row.flags.map(flag => (flag, gain_if_slid(flag, slide, pairing, layout, forecast)))
+      for seam in breaks {
+        edge = layout.points[seam.first]
+        beyond =
+          gains.filter(((flag, _)) => outward * row.direction.dot(layout.points[flag] - edge) > 0.0)
+        if beyond.sum(((_, gain)) => gain) > 0 { return seam }
+      }
+    }
+  }
+
+  none
+}
+
+// Returns each jump from the last pole on, in the order of `stations`.
+fn breaks_past_poles(stations: [Station], stretch: F64, spacing: F64) -> List<Seam> {
+  last_pole = stations.find_last_where(station => station.is_pole) else 0
+  var breaks = List<Seam>()
+  for i in last_pole + 1..stations.size {
+    (inner, outer) = (stations[i - 1], stations[i])
+    seam = Seam { first: inner.marker, second: outer.marker, jump: jump([inner], [outer], stretch) }
+    if seam.jump >= min_break_in_spacings * spacing { breaks.push(seam) }
+  }
+
+  breaks
+}
+
+// Returns 1 if looking `slide` meters further along the row would find a missing flag, -1 if it
+// would lose a paired one, and otherwise 0.
+fn gain_if_slid(
+  flag: Size,
+  slide: F64,
+  pairing: Pairing,
+  layout: Layout,
+  forecast: Forecast,
+) -> Int {
+  row = (layout.places[flag] else panic("the flag is in a row")).row
+  target = forecast.targets[flag]
+  slid = Target {
+    ..target,
+    center: target.center + target.direction * slide,
+    along: layout.rows[row].spacing / 2.0,
+  }
+
+  is_found = any later, marker in pairing.after {
+    marker.is_flag()
+      and slid.misfit(marker.at.vector()) < 1.0
+      and not (pairing.owners[later] is some(owner) and layout.places[owner]?.row != row)
+  }
+
+  Int(is_found) - Int(pairing.partners[flag] is not none)
+}
+
+// Returns the row's paired flags and its poles, in order along it.
+fn stations_along(
+  row: Row,
+  pairing: Pairing,
+  layout: Layout,
+  drift: Drift,
+  poles: [Size],
+) -> List<Station> {
   flags = row.flags.filter(flag => pairing.partners[flag] is not none)
-  stations = (flags + witnesses(row, layout, poles))
+  (flags + witnesses(row, layout, poles))
     .map(marker => Station {
       marker,
       is_pole: not pairing.before[marker].is_flag(),
@@ -38,12 +130,6 @@ pub fn find(row: Row, pairing: Pairing, layout: Layout, drift: Drift, poles: [Si
       movement: row.direction.rotate(drift.turn).dot(drift.leftover(pairing.track(marker))),
     })
     .sorted_by(station => station.at)
-
-  stretch = usual_stretch(stations.filter(station => not station.is_pole))
-  List
-    .filled_by(stations.size, split => seam_at(stations, split, stretch, row.spacing))
-    .filter_map(seam => seam)
-    .max_by(seam => seam.jump)
 }
 
 // Returns the poles that have a say in how far a row moved: those that stand on it, those that
@@ -62,7 +148,8 @@ fn witnesses(row: Row, layout: Layout, poles: [Size]) -> List<Size> {
 }
 
 // Returns the median strain from one flag to the next, as a fraction.
-fn usual_stretch(flags: [Station]) -> F64 {
+fn usual_stretch(stations: [Station]) -> F64 {
+  flags = stations.filter(station => not station.is_pole)
   var strains = List<F64>()
   for i in 1..flags.size {
     run = flags[i].at - flags[i - 1].at

@@ -222,3 +222,22 @@ test "with no pole beyond it, a rift that leaves a jump gives no wrong pair with
   after = jittered(drifted(stretched, 300.0, -700.0, F64(degrees)), 0.05, seed + 1)
   expect wrong_guesses(compare(if is_backward { before.reversed() } else { before }, after)) == []
 }
+
+test "a narrow rift beyond the last pole is measured, even beside a lost flag" {
+  before = open_ended_runway()
+  after = rifted(without(before, [each(12, 13, 14, 19)]), 750, each(-15, 5, 15))
+  expect is_settled(compare(before, after))
+}
+
+test "a lost flag and a new one past the row's end aren't a rift, if a pole or smooth ice says so" {
+  (planted, meters) = each((runway_with(:corners), 10), (open_ended_runway(), 2))
+  after = rifted(without(planted, [13]), 750, meters)
+  expect is_settled(compare(without(planted, [19]), after))
+}
+
+test "numbering the flag on each side of a rift beyond the last pole settles its rows" {
+  var before = open_ended_runway()
+  for flag in [12, 13, 32, 33] { before[flag].pole = u64(100 + flag) }
+  compared = compare(before, rifted(before, 750, 45))
+  expect is_settled(compared) and compared.pairing.missing().is_empty()
+}
