@@ -300,3 +300,25 @@ test "finds the true pairs when the poles turned and the rows didn't" (
   compared = compare(planted, shuffled(without(after, gone.map(line => Int(line))), seed))
   expect is_truly_paired(compared) and not ambiguous_rows(compared).has(true)
 }
+
+// Two rows of 12 flags, and then a bar of close flags that runs outward from each corner. The bars
+// stand 20 m past the ends of the rows.
+fn runway_with_bars(flags_in_bar: Int, step: F64, seed: Int) -> List<Marker> {
+  var markers = jittered(runway(), 0.8, seed)
+  for east in [-20.0, 570.0] {
+    for flag in 0..flags_in_bar {
+      add_marker(edit markers, east, -F64(flag) * step)
+      add_marker(edit markers, east, 60.0 + F64(flag) * step)
+    }
+  }
+
+  markers
+}
+
+test "close flags at the thresholds don't hide a row's slide or a flag that's out of line" {
+  before = runway_with_bars(8, 2.0, 1)
+  slid = compare(before, nudged(before, 0, 12, 28.0, 0.0))
+  expect List.filled_by(12, flag => slid.is_in_ambiguous_row(flag)) == List.filled(12, true)
+  crooked = compare(before, nudged(before, 5, 6, 0.0, 3.0))
+  expect is_truly_paired(crooked) and crooked.strays.map(stray => stray.marker) == [5]
+}
