@@ -322,3 +322,24 @@ test "close flags at the thresholds don't hide a row's slide or a flag that's ou
   crooked = compare(before, nudged(before, 5, 6, 0.0, 3.0))
   expect is_truly_paired(crooked) and crooked.strays.map(stray => stray.marker) == [5]
 }
+
+type BarSize = Int where 0 <= it <= 15
+type BarStep = Int where 1 <= it <= 10
+type RowFlag = Int where 0 <= it < 24
+type Sideways = Int where -9 <= it <= 9  // An end flag is only looked for halfway to its bar.
+
+test "a runway's rows and their reach are the same, however many close flags stand near it" (
+  flags_in_bar: BarSize,
+  step: BarStep,
+  flag: RowFlag,
+  meters: Sideways,
+  degrees: u16,
+  seed: u16,
+) {
+  before = runway_with_bars(flags_in_bar, F64(step), seed)
+  after = drifted(nudged(before, flag, flag + 1, 0.0, F64(meters)), 90.0, 40.0, F64(degrees))
+  compared = compare(before, after)
+  rows = compared.layout.places[..24].map(place => place?.row)
+  expect rows == List.filled_by(24, index => some(Size(index / 12)))
+  expect is_truly_paired(compared)
+}
