@@ -42,8 +42,8 @@
 - A row is three or more flags in a nearly straight line. It carries on past three lost flags.
   A lone flag that's roughly ahead of its end may join it from much further off.
   Longer rows get their flags first. Rows are numbered in the earlier file's order.
-- A flag is looked for within three quarters of a spacing along its row, and about halfway to the
-  next row sideways. One that's in no row is looked for within half the way to the nearest flag.
+- A flag is looked for within three quarters of a spacing along its row, and sideways about halfway
+  to the nearest other flag. One that's in no row is looked for within half the way to the nearest.
   The reach is never under a meter. A flag that moved further is listed as missing and as new.
 - The search starts from the poles' rotation. If the longest row's rotation is within 15 degrees of
   that, and finds at least three more flags, it's used instead.

@@ -340,6 +340,12 @@ test "a runway's rows and their reach are the same, however many close flags sta
   after = drifted(nudged(before, flag, flag + 1, 0.0, F64(meters)), 90.0, 40.0, F64(degrees))
   compared = compare(before, after)
   rows = compared.layout.places[..24].map(place => place?.row)
-  expect rows == List.filled_by(24, index => some(Size(index / 12)))
+  expect rows == List.filled(12, rows[0]) + List.filled(12, rows[12])
+  expect rows[0] is not none and rows[12] is not none and rows[0] != rows[12]
   expect is_truly_paired(compared)
+}
+
+test "a chain that slants into a row from a bar doesn't take the row's place" {
+  before = runway_with_bars(5, 8.0, 13)
+  expect compare(before, before).layout.places[12..24].all(place => place?.row == 1)
 }

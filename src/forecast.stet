@@ -136,10 +136,11 @@ fn Field.target(self, marker: Size) -> Target {
     return Target { center, direction: vec2(1.0, 0.0), along: radius, across: radius }
   }
 
-  clearance = min(@layout.clearances[marker], @layout.usual_clearance)
+  row = @layout.rows[place.row]
+  clearance = min(@layout.clearances[marker], row.clearance)
   Target {
     center,
-    direction: @layout.rows[place.row].direction.rotate(@drift.turn),
+    direction: row.direction.rotate(@drift.turn),
     along: max(reach_in_spacings * @layout.spacing(place), min_reach_meters),
     across: max(reach_in_clearances * clearance, min_reach_meters),
   }

@@ -7,8 +7,8 @@ import ./survey { Marker }
 
 // `flags` are indexes into the survey, in order along the row, and `direction` is a unit vector.
 // `usual_step` is the median step between them, and `spacing` is the step that they were planted
-// at, which is shorter if the row has many gaps.
-pub data Row { flags: List<Size>, direction: Vector, usual_step: F64, spacing: F64 }
+// at, which is shorter if the row has many gaps. `clearance` is the usual one around this row.
+pub data Row { flags: List<Size>, direction: Vector, usual_step: F64, spacing: F64, clearance: F64 }
 
 // Where a flag is in `Layout.rows`, and where it is in that row. Both count from 0.
 pub data Place { row: Size, position: Size }
@@ -17,7 +17,7 @@ pub data Layout {
   points: List<Vector>,   // each marker's position
   flags: List<Size>,      // the indexes of the markers that aren't poles
   clearances: List<F64>,  // each marker's distance to the nearest other flag
-  usual_clearance: F64,   // on a runway, its width or its spacing, whichever is less
+  usual_clearance: F64,   // their median: often the runway's width or spacing, whichever is less
   rows: List<Row>,
   places: List<Place?>,  // none for a pole, or for a flag that's in no row
 }
@@ -31,11 +31,14 @@ const headings_to_try = 6
 // A row carries on across three lost flags, and ends at a longer gap.
 const max_gap_in_spacings = 4.5
 
-// How far a flag may be from a row's line and still belong to it, in usual clearances.
+// How far a flag may be from a row's line and still belong to it, in local clearances.
 const corridor_in_clearances = 0.25
 
 // A row's heading is taken over this many steps, so that one crooked flag doesn't lead it off.
 const heading_steps = 4
+
+// A chain has veered if it has turned by more than about three degrees.
+const max_veer_sine = 0.05
 
 pub fn Layout.of(markers: [Marker]) -> Layout {
   require markers.size >= 2
@@ -107,7 +110,7 @@ pub fn Layout.is_in_line(self, flag: Size, other: Size) -> Bool {
   place = @places[flag] else return false
   row = @rows[place.row]
   step = @points[other] - @points[flag]
-  row.direction.cross(step).abs() <= corridor_in_clearances * @usual_clearance
+  row.direction.cross(step).abs() <= corridor_in_clearances * row.clearance
     and step.length() <= max_gap_in_spacings * row.usual_step
 }
 
@@ -117,34 +120,53 @@ fn Layout.straight_chains(self) -> List<List<Size>> {
   for flag in @flags {
     for neighbor in nearest_others(@points, flag, @flags, headings_to_try) {
       if chains_through[flag].any(chain => chains_through[neighbor].has(chain)) { continue }
-      step = @points[neighbor] - @points[flag]
-      var chain: List<Size> = [flag]
-      @extend(edit chain, step)
-      chain.reverse()
-      @extend(edit chain, -step)
-      for member in chain { chains_through[member].push(chains.size) }
-      chains.push(chain)
+      for chain in @chains_from(flag, neighbor) {
+        for member in chain { chains_through[member].push(chains.size) }
+        chains.push(chain)
+      }
     }
   }
 
   chains
 }
 
+// A chain that starts at a slant can merge into a row, and keep that row's flags from starting one
+// of their own. So if it has veered by its middle, another is started from there.
+fn Layout.chains_from(self, flag: Size, neighbor: Size) -> List<List<Size>> {
+  chain = @chain_from(flag, neighbor)
+  if chain.size < min_row_size { return [chain] }
+  middle = chain[chain.size / 2 - 1..chain.size / 2 + 1]
+  veer = @span([flag, neighbor]).normalize_or_zero().cross(@span(middle).normalize_or_zero())
+  if veer.abs() > max_veer_sine { [chain, @chain_from(middle[0], middle[1])] } else { [chain] }
+}
+
+fn Layout.chain_from(self, flag: Size, neighbor: Size) -> List<Size> {
+  step = @points[neighbor] - @points[flag]
+  var chain: List<Size> = [flag]
+  @extend(edit chain, step)
+  chain.reverse()
+  @extend(edit chain, -step)
+  chain
+}
+
 // Adds flags to the end of a chain for as long as there's another straight ahead.
 fn Layout.extend(self, edit chain: List<Size>, first_step: Vector) {
   max_gap = max_gap_in_spacings * first_step.length()
-  corridor = corridor_in_clearances * @usual_clearance
   var is_member = List.filled(@points.size, false)
   for member in chain { is_member[member] = true }
   loop {
-    end = @points[chain[chain.size - 1]]
+    last = chain[chain.size - 1]
+    end = @points[last]
     back = chain.get(chain.size - 1 - heading_steps)
     heading =
       (if back is some(flag) { end - @points[flag] } else { first_step }).normalize_or_zero()
     ahead = @flags.filter(flag => {
       step = @points[flag] - end
       (forward, sideways) = (heading.dot(step), heading.cross(step).abs())
-      sideways <= corridor and 2.0 * sideways < forward <= max_gap and not is_member[flag]
+      2.0 * sideways < forward <= max_gap
+        and sideways
+          <= corridor_in_clearances * @local_clearance(min(@clearances[last], @clearances[flag]))
+        and not is_member[flag]
     })
 
     next = ahead.min_by(flag => distance(end, @points[flag])) else return
@@ -168,10 +190,15 @@ fn Layout.choose_rows(self, chains: [List<Size>]) -> List<Row> {
       direction: @span(flags).normalize_or_zero(),
       usual_step: median(steps),
       spacing: spacing.of_steps(steps),
+      clearance: @local_clearance(median(flags.map(flag => @clearances[flag]))),
     })
   }
 
   rows.sorted_by(row => row.flags[0])
 }
+
+// Close flags, as at a threshold, can outnumber the runway's own and set the usual clearance. So
+// flags that have more room than that go by their own.
+fn Layout.local_clearance(self, own: F64) -> F64 { max(own, @usual_clearance) }
 
 fn Layout.span(self, chain: [Size]) -> Vector { @points[chain[chain.size - 1]] - @points[chain[0]] }
