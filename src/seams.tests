@@ -241,3 +241,9 @@ test "numbering the flag on each side of a rift beyond the last pole settles its
   compared = compare(before, rifted(before, 750, 45))
   expect is_settled(compared) and compared.pairing.missing().is_empty()
 }
+
+test "a rift of about a spacing and a half is found before a stretching row's last four flags" {
+  before = jittered(open_ended_runway(), 1.0, 0)
+  after = moved(rifted(before, 930, each(82..=92)), at => vec2(at.x * 1.015, at.y))
+  expect wrong_guesses(compare(before, jittered(drifted(after, 300.0, -700.0, 0.0), 0.05, 1))) == []
+}
