@@ -98,19 +98,16 @@ fn gain_if_slid(
 ) -> Int {
   row = (layout.places[flag] else panic("the flag is in a row")).row
   target = forecast.targets[flag]
-  slid = Target {
-    ..target,
-    center: target.center + target.direction * slide,
-    along: layout.rows[row].spacing / 2.0,
-  }
-
+  is_paired = pairing.partners[flag] is not none
+  here = if is_paired { pairing.track(flag).to } else { target.center }
+  slid = Target { ..target, center: here + target.direction * slide }
   is_found = any later, marker in pairing.after {
     marker.is_flag()
       and slid.misfit(marker.at.vector()) < 1.0
       and not (pairing.owners[later] is some(owner) and layout.places[owner]?.row != row)
   }
 
-  Int(is_found) - Int(pairing.partners[flag] is not none)
+  Int(is_found) - Int(is_paired)
 }
 
 // Returns the row's paired flags and its poles, in order along it.
