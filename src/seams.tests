@@ -247,3 +247,9 @@ test "a rift of about a spacing and a half is found before a stretching row's la
   after = moved(rifted(before, 930, each(82..=92)), at => vec2(at.x * 1.015, at.y))
   expect wrong_guesses(compare(before, jittered(drifted(after, 300.0, -700.0, 0.0), 0.05, 1))) == []
 }
+
+test "a rift's small jump isn't lost in a row's squeeze and its uneven planting" {
+  before = jittered(open_ended_runway(), 1.0, 2)
+  after = moved(rifted(before, 30, 126), at => vec2(at.x * 0.989, at.y))
+  expect wrong_guesses(compare(before, jittered(drifted(after, 300.0, -700.0, 0.0), 0.05, 3))) == []
+}
