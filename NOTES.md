@@ -54,8 +54,8 @@
   flags or from a flag to a pole, unless it comes straight back, as at a replanted flag. A pole
   counts if it's on the row, beyond its end or some flag's nearest, unless it's over a row's length
   away and has other flags three times closer.
-- With no such pole beyond it, a jump of a twentieth of a spacing is enough, if sliding the rest of
-  the row outward by one or two flags would find more of them.
+- With no such pole beyond it, a jump of 1.5 m is enough, if sliding the rest of the row outward by
+  one or two flags would find more of them.
 - An ambiguous row has no lengths, no flags out of line and no say in the drift. Its missing flags,
   and new ones on its line up to three steps past its ends, are marked as uncertain. `--show pairs`
   gives the best guess at its pairs, marked as such.

@@ -27,7 +27,7 @@ const side_size = 3
 const max_pole_distance_ratio = 3.0
 
 // A jump this small is enough to show that the ice broke, and so might have broken further.
-const min_break_in_spacings = 0.05
+const min_break_meters = 1.5
 
 // The flags beyond such a break are slid by up to this many spacings.
 const max_slide = 2
@@ -57,7 +57,7 @@ pub fn find_open(
   stations = stations_along(row, pairing, layout, forecast.drift, poles)
   stretch = usual_stretch(stations)
   for (outward, ordered) in [(1.0, stations), (-1.0, stations.reversed())] {
-    breaks = breaks_past_poles(ordered, stretch, row.spacing)
+    breaks = breaks_past_poles(ordered, stretch)
     if breaks.is_empty() { continue }
     for steps in 1..=max_slide {
       slide = outward * F64(steps) * row.spacing
@@ -75,13 +75,15 @@ pub fn find_open(
 }
 
 // Returns each jump from the last pole on, in the order of `stations`.
-fn breaks_past_poles(stations: [Station], stretch: F64, spacing: F64) -> List<Seam> {
+fn breaks_past_poles(stations: [Station], stretch: F64) -> List<Seam> {
   last_pole = stations.find_last_where(station => station.is_pole) else 0
   var breaks = List<Seam>()
   for i in last_pole + 1..stations.size {
     (inner, outer) = (stations[i - 1], stations[i])
-    seam = Seam { first: inner.marker, second: outer.marker, jump: jump([inner], [outer], stretch) }
-    if seam.jump >= min_break_in_spacings * spacing { breaks.push(seam) }
+    meters = (level([outer], stretch) - level([inner], stretch)).abs()
+    if meters >= min_break_meters {
+      breaks.push(Seam { first: inner.marker, second: outer.marker, jump: meters })
+    }
   }
 
   breaks

@@ -230,7 +230,7 @@ test "a narrow rift beyond the last pole is measured, even beside a lost flag" {
 }
 
 test "a lost flag and a new one past the row's end aren't a rift, if a pole or smooth ice says so" {
-  (planted, meters) = each((runway_with(:corners), 10), (open_ended_runway(), 2))
+  (planted, meters) = each((runway_with(:corners), 10), (open_ended_runway(), 1))
   after = rifted(without(planted, [13]), 750, meters)
   expect is_settled(compare(without(planted, [19]), after))
 }
