@@ -253,3 +253,9 @@ test "a rift's small jump isn't lost in a row's squeeze and its uneven planting"
   after = moved(rifted(before, 30, 126), at => vec2(at.x * 0.989, at.y))
   expect wrong_guesses(compare(before, jittered(drifted(after, 300.0, -700.0, 0.0), 0.05, 3))) == []
 }
+
+test "a wide rift before a row's last two flags is found, whichever of them is taken for the other" {
+  before = jittered(open_ended_runway(), 1.0, 1)
+  after = drifted(rifted(before, 1050, each(66..=114)), 300.0, -700.0, 0.0)
+  expect wrong_guesses(compare(before, jittered(after, 0.05, 2))) == []
+}
