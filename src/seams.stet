@@ -7,9 +7,9 @@
 // beside it and a new one past the row's end.
 import ./drift { Drift }
 import ./forecast { Forecast, Target }
-import ./geometry { distance }
+import ./geometry { Vector, distance }
 import ./layout { Layout, Row }
-import ./lists { median }
+import ./lists { indexes_where, median }
 import ./pairing { Pairing }
 
 // Two markers that follow one another along a row, and how far apart their movements along it are,
@@ -59,9 +59,9 @@ pub fn find_open(
   for (outward, ordered) in [(1.0, stations), (-1.0, stations.reversed())] {
     breaks = breaks_past_poles(ordered, stretch)
     if breaks.is_empty() { continue }
+    outermost_first = if outward > 0.0 { row.flags.reversed() } else { row.flags }
     for steps in 1..=max_slide {
-      slide = outward * F64(steps) * row.spacing
-      gains = row.flags.map(flag => (flag, gain_if_slid(flag, slide, pairing, layout, forecast)))
+      gains = gains_if_slid(outermost_first, outward * F64(steps) * row.spacing, pairing, forecast)
       for seam in breaks {
         edge = layout.points[seam.first]
         beyond =
@@ -89,27 +89,32 @@ fn breaks_past_poles(stations: [Station], stretch: F64) -> List<Seam> {
   breaks
 }
 
-// Returns 1 if looking `slide` meters further along the row would find a missing flag, -1 if it
-// would lose a paired one, and otherwise 0.
-fn gain_if_slid(
-  flag: Size,
+// Gives each of a row's flags 1 if it's missing but would be found `slide` meters further along,
+// -1 if it's paired but wouldn't be, and otherwise 0.
+fn gains_if_slid(
+  outermost_first: [Size],
   slide: F64,
   pairing: Pairing,
-  layout: Layout,
   forecast: Forecast,
-) -> Int {
-  row = (layout.places[flag] else panic("the flag is in a row")).row
-  target = forecast.targets[flag]
-  is_paired = pairing.partners[flag] is not none
-  here = if is_paired { pairing.track(flag).to } else { target.center }
-  slid = Target { ..target, center: here + target.direction * slide }
-  is_found = any later, marker in pairing.after {
-    marker.is_flag()
-      and slid.misfit(marker.at.vector()) < 1.0
-      and not (pairing.owners[later] is some(owner) and layout.places[owner]?.row != row)
+) -> List<(Size, Int)> {
+  own = Set.of(outermost_first)
+  sightings = indexes_where(pairing.owners, owner => owner.map(flag => own.has(flag)) else true)
+    .filter(later => pairing.after[later].is_flag())
+    .map(later => pairing.after[later].at.vector())
+
+  // A missing flag's target may be on the near side of a break, so it goes by the flag beyond it.
+  var gains = List<(Size, Int)>(), leftover: Vector? = none
+  for flag in outermost_first {
+    is_paired = pairing.partners[flag] is not none
+    if is_paired { leftover = forecast.drift.leftover(pairing.track(flag)) }
+    target = forecast.targets[flag]
+    carried = forecast.drift.carry(pairing.before[flag].at.vector())
+    here = leftover.map(movement => carried + movement) else target.center
+    slid = Target { ..target, center: here + target.direction * slide }
+    gains.push((flag, Int(sightings.any(point => slid.misfit(point) < 1.0)) - Int(is_paired)))
   }
 
-  Int(is_found) - Int(is_paired)
+  gains
 }
 
 // Returns the row's paired flags and its poles, in order along it.
