@@ -43,3 +43,8 @@ expect parse("pole,east,north\n,3,4\n1,0,0\n,3.0,4.0\n") fails BadSurvey {
   line: 4,
   problem: :repeated_position(2),
 }
+
+test "ignores two other columns that have the same name" {
+  expect parse("Pole,East,SD,North,SD\n,1,0.02,2,0.03\n")
+    == [Marker { pole: none, at: Point { east: 1000, north: 2000 }, line: 2 }]
+}
