@@ -48,3 +48,30 @@ test "ignores two other columns that have the same name" {
   expect parse("Pole,East,SD,North,SD\n,1,0.02,2,0.03\n")
     == [Marker { pole: none, at: Point { east: 1000, north: 2000 }, line: 2 }]
 }
+
+type OtherColumn = note | shouted_note | unnamed
+type Slot = Int where 0 <= it <= 3
+
+test "other columns change nothing, whatever they're called and wherever they are" (
+  others: List<(OtherColumn, Slot)>,
+) {
+  var names: List<Text> = ["pole", "east", "north"], cells: List<Text> = ["4", "1", "2"]
+  for (column, slot) in others {
+    names.insert(slot, match column {
+      :note => "note"
+      :shouted_note => " NOTE"
+      :unnamed => ""
+    })
+
+    cells.insert(slot, "9")
+  }
+
+  expect parse("{names.join(",")}\n{cells.join(",")}\n") == parse("pole,east,north\n4,1,2\n")
+}
+
+test "refuses to guess between two columns that it needs" {
+  expect parse("pole,east,north,{each("pole", "East", " north")}\n1,2,3,4\n") fails BadSurvey {
+    line: 1,
+    problem: :not_csv(:duplicate_column),
+  }
+}
