@@ -46,41 +46,59 @@ pub fn parse(text: Str) -> List<Marker> {
   markers
 }
 
+// Where the three columns are among a row's cells.
+data Columns { pole: Size, east: Size, north: Size }
+
+// The header is read here, since `csv.named_reader` refuses any repeated name, even an ignored one.
 fn read_markers(text: Str) -> List<Marker> {
-  var reader = csv.named_reader(text, ',')
-  reader.rename_columns(name => name.trim().lower_ascii())
-  for name in ["pole", "east", "north"] {
-    if not reader.names.any(column => column == name) {
-      fail BadSurvey { line: 1, problem: :missing_column(name) }
-    }
-  }
+  var reader = csv.reader(text, ',')
+  names = if reader.next() { reader.row.map(name => name.trim().lower_ascii()) } else { [] }
+  columns = find_columns(names) catch problem { fail BadSurvey { line: reader.line, problem } }
 
   var markers = List<Marker>()
   while reader.next() {
+    line = reader.line
     if reader.row.all(cell => cell.is_blank()) { continue }
-    markers.push(read_marker(reader) catch problem {
-      fail BadSurvey { line: reader.line, problem }
+    if reader.row.size != names.size {
+      fail BadSurvey { line, problem: :not_csv(:wrong_cell_count) }
+    }
+
+    markers.push(read_marker(reader.row, columns, line) catch problem {
+      fail BadSurvey { line, problem }
     })
   }
 
   markers
 }
 
-fn read_marker(reader: csv.Reader) -> Marker {
-  at = Point { east: read_coordinate(reader, "east"), north: read_coordinate(reader, "north") }
-  label = read_cell(reader, "pole")
-  if label.is_empty() { return Marker { pole: none, at, line: reader.line } }
+fn find_columns(names: [Text]) -> Columns {
+  Columns {
+    pole: find_column(names, "pole"),
+    east: find_column(names, "east"),
+    north: find_column(names, "north"),
+  }
+}
+
+fn find_column(names: [Text], wanted: Str) -> Size {
+  if names.count(name => name == wanted) > 1 { fail Problem.not_csv(:duplicate_column) }
+  names.find_where(name => name == wanted) else fail Problem.missing_column(wanted)
+}
+
+fn read_marker(cells: [Text], columns: Columns, line: Int) -> Marker {
+  at = Point {
+    east: read_coordinate(cells[columns.east], "east"),
+    north: read_coordinate(cells[columns.north], "north"),
+  }
+
+  label = cells[columns.pole].trim()
+  if label.is_empty() { return Marker { pole: none, at, line } }
   number = label.to_u64() else fail Problem.bad_pole_number
-  Marker { pole: number, at, line: reader.line }
+  Marker { pole: number, at, line }
 }
 
-fn read_coordinate(reader: csv.Reader, column: Str) -> Coordinate {
-  meters = read_cell(reader, column).to_float() else fail Problem.bad_coordinate(column)
+fn read_coordinate(cell: Str, column: Str) -> Coordinate {
+  meters = cell.trim().to_float() else fail Problem.bad_coordinate(column)
   geometry.coordinate_of(meters) else fail Problem.bad_coordinate(column)
-}
-
-fn read_cell(reader: csv.Reader, column: Str) -> Text {
-  (reader.get(column) else panic("the header has been checked for this column")).trim()
 }
 
 fn refuse_repeats(markers: [Marker]) {

@@ -75,3 +75,10 @@ test "refuses to guess between two columns that it needs" {
     problem: :not_csv(:duplicate_column),
   }
 }
+
+expect parse("pole,east,north\n  \n") == []
+
+expect parse("pole,east,north\n,1,5,2\n") fails BadSurvey {
+  line: 2,
+  problem: :not_csv(:wrong_cell_count),
+}
