@@ -349,3 +349,10 @@ test "a chain that slants into a row from a bar doesn't take the row's place" {
   before = runway_with_bars(5, 8.0, 13)
   expect compare(before, before).layout.places[12..24].all(place => place?.row == 1)
 }
+
+// The flag before the gap has nothing to slide to, so the three that count are around it.
+test "three flags that could be slid together make their row ambiguous, even across a gap" {
+  planted = jittered(runway(rows: 1, flags: 20), 0.1, 1)
+  after = nudged(nudged(planted, 4, 5, 14.0, 0.0), 5, 9, 20.0, 0.0)
+  expect ambiguous_rows(compare(without(planted, [7]), without(after, [7]))) == [true]
+}

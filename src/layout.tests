@@ -37,3 +37,11 @@ test "a ring of flags doesn't go round for ever" {
 }
 
 expect rows_of(runway(rows: each(0, 1), flags: each(1, 2))).is_empty()
+
+// With a second row, no flag across the gap is among a flag's nearest, so no chain starts across
+// it.
+test "a runway's row ends at four lost flags" {
+  var markers = runway(flags: 20)
+  markers.remove_range(8, 12)
+  expect rows_of(markers) == [count_from(0, 8), count_from(8, 8), count_from(16, 20)]
+}
