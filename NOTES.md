@@ -10,6 +10,13 @@
 - **Must there be a pole beyond each end of the runway?** It isn't required. But without one, a rift
   that's a whole number of spacings wide reads as lost flags and new ones. If the row's last flag
   was lost too, any wide rift reads as a lost flag and a narrow crack. Neither gives a warning.
+- **Should a slide across the rows be ambiguous too?** The spec speaks only of sliding a row by one
+  flag. If the rows move sideways against the poles by over half the runway's width, each is paired
+  with the next, and one whole row is listed as missing and another as new. Likewise, flags that
+  stand only a meter or two apart can be paired one out, since the forecast isn't that exact.
+- **Should surveys that look mixed up be refused?** They aren't. If two poles' numbers are swapped,
+  or east and north are in one file, flags can be wrongly paired. The only signs are a large
+  rotation, many missing flags or large strain at the poles.
 - **How wide a rift puts a row in doubt?** With poles on both sides, it's two thirds of a spacing,
   even where the best guess is right. A narrower one is measured unless the pairing slipped or is a
   close call. Numbering the flag on each side settles it, unless the rift is so near most of the
@@ -40,7 +47,7 @@
   paired, but is listed as out of line and isn't used. If fewer than two poles are left, the surveys
   are refused. A smaller move of a pole, or of a flag that's in no row, shows as strain.
 - A row is three or more flags in a nearly straight line. It carries on past three lost flags.
-  A lone flag that's roughly ahead of its end may join it from much further off.
+  If few other flags are near its end, it may carry on across a much longer gap, or to a lone flag.
   Longer rows get their flags first. Rows are numbered in the earlier file's order.
 - A flag is looked for within three quarters of a spacing along its row, and sideways about halfway
   to the nearest other flag. One that's in no row is looked for within half the way to the nearest.
@@ -61,7 +68,8 @@
   gives the best guess at its pairs, marked as such.
 - One or two flags that moved over `--offset` without their neighbors are "probably replanted". They
   have no say in the drift, and lengths step over them, as they do over missing flags. Three or more
-  that moved sideways together are a bend in the row, and are still measured.
+  that moved sideways together are a bend in the row, and are still measured. So are end flags that
+  carry on a bend.
 - A row's end flag that moved along the row shows as strain, since a crack would look the same. If
   it moved sideways too, it's listed as a bend, and not as replanted.
 - Neighbors are flags that are next to each other in a row, and any two markers that have no third

@@ -36,7 +36,7 @@ unused pole number in both files. If a rift crosses the row, number the flag on 
 
 The exit code is 0 whatever the findings, 1 for a mistake in a survey, 2 for a wrong command line or
 a file that can't be read, and 3 if the output couldn't be written. A thousand markers take about a
-tenth of a second, and ten thousand take under ten seconds.
+tenth of a second, and ten thousand take up to about ten seconds.
 
 ## What's proved
 
@@ -69,9 +69,9 @@ is only tested.
 
 The drift, finding the rows and their spacing, choosing each flag's partner, flags out of line,
 reading the files and wording the output. The tests use made-up runways whose true pairs are known,
-with stretch, noise, cracks, rifts, gaps, and lost and replanted flags. The matcher and the choice
-of neighbors are also compared with brute force, and the report and the tables with the findings.
-It hasn't been tried on a real survey.
+with stretch, shear, bends, noise, cracks, rifts, gaps, bars of close flags, and lost and replanted
+flags. The matcher and the choice of neighbors are also compared with brute force, and the report
+and the tables with the findings. It hasn't been tried on a real survey.
 
 Across a rift of up to two spacings, with poles off both ends of the row, the tests find no flag
 taken for another unless its row is ambiguous. That can still happen without a warning where a row
