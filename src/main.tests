@@ -196,3 +196,131 @@ test "the example gives its report" with scenarios {
     expect run_command("2025.csv 2026.csv").stdout.bytes == example_report
   })
 }
+
+// Eight flags, 60 m apart, that run east from this spot.
+fn flags_east(east: Int, north: Int) -> Text {
+  List.filled_by(8, flag => ",{east + flag * 60},{north}\n").join("")
+}
+
+fn flags_north(east: Int, north: Int) -> Text {
+  List.filled_by(8, flag => ",{east},{north + flag * 60}\n").join("")
+}
+
+fn runway_with_corner_poles() -> Text {
+  flags_east(0, 0) + flags_east(0, 60) + "1,-40,-25\n2,-40,85\n3,460,-25\n4,460,85\n"
+}
+
+fn mixed_up(to_check: Str) -> CommandResult {
+  CommandResult { exit_code: 1, stderr: "iceflags: the surveys look mixed up: check {to_check}\n" }
+}
+
+test "a survey with east and north exchanged is refused, whatever is to be shown" with scenarios {
+  with_tool(() => {
+    after =
+      flags_north(50, 100) + flags_north(110, 100) + "1,25,60\n2,135,60\n3,25,560\n4,135,560\n"
+    for options in ["", "--show pairs", "--show lengths"] {
+      expect run_on(runway_with_corner_poles(), after, options) == mixed_up("east and north")
+    }
+  })
+}
+
+test "a survey with two poles' numbers exchanged is refused" with scenarios {
+  with_tool(() => {
+    before = runway_with_corner_poles()
+    flags = flags_east(100, 50) + flags_east(100, 110)
+    expect run_on(before, flags + "2,60,25\n1,60,135\n3,560,25\n4,560,135\n")
+      == mixed_up("poles 1 and 2")
+    expect run_on(before, flags + "3,60,25\n2,60,135\n1,560,25\n4,560,135\n")
+      == mixed_up("poles 1 and 3")
+  })
+}
+
+// Pole 3 is about as far from pole 1 as from pole 2, so exchanging those two mirrors the poles too.
+test "the example is refused if east and north are exchanged in a header" with scenarios {
+  with_tool(() => {
+    scenarios.write_file("a.csv", example_before)
+    scenarios.write_file("b.csv", example_after.replace("east,north", "north,east"))
+    expect run_command("a.csv b.csv") == mixed_up("east and north, or poles 1 and 2")
+  })
+}
+
+test "a runway that turned by a right angle isn't mixed up" with scenarios {
+  with_tool(() => {
+    before = runway_with_corner_poles()
+    after = flags_north(1000, 500)
+      + flags_north(940, 500)
+      + "1,1025,460\n2,915,460\n3,1025,960\n4,915,960\n"
+    stdout = """
+      Overall movement
+        Drift     1019.80 m toward 048.2 degrees (north-east)
+        Rotation  90.000 degrees counterclockwise
+
+      Local stretching
+        Along the rows  +0.00%, the median of 14 lengths
+        Elsewhere       +0.00%, the median of 12 lengths
+
+      Markers
+        Before  4 poles, 16 flags
+        After   4 poles, 16 flags
+        Paired  4 poles, 16 flags
+
+      Rows
+        row 1  8 flags  running east from line 2 to line 9
+        row 2  8 flags  running east from line 10 to line 17
+
+      Ambiguous rows: none
+
+      Missing markers: none
+
+      New markers: none
+
+      Out of line: none
+
+      Unusual strain: none
+
+      """
+    expect run_on(before, after) == CommandResult { exit_code: 0, stdout }
+  })
+}
+
+test "nor is one whose middle pole moved a meter, across the line of the others" with scenarios {
+  with_tool(() => {
+    before = flags_east(0, 0) + "1,-40,-50\n2,210,-49.5\n3,460,-50\n"
+    after = flags_east(100, 50) + "1,60,0\n2,310,-0.5\n3,560,0\n"
+    stdout = """
+      Overall movement
+        Drift     111.76 m toward 063.5 degrees (north-east)
+        Rotation  none
+
+      Local stretching
+        Along the rows  +0.00%, the median of 7 lengths
+        Elsewhere       +0.74%, the median of 4 lengths
+
+      Markers
+        Before  3 poles, 8 flags
+        After   3 poles, 8 flags
+        Paired  3 poles, 8 flags
+
+      Rows
+        row 1  8 flags  running east from line 2 to line 9
+
+      Ambiguous rows: none
+
+      Missing markers: none
+
+      New markers: none
+
+      Out of line: none
+
+      Unusual strain
+        row 1 flag 4 (line 5) to pole 2 (line 11)
+          stretched 0.86 m in 57.88 m (+1.48%)
+          from 280.00, 50.00 to 310.00, -0.50
+        row 1 flag 5 (line 6) to pole 2 (line 11)
+          stretched 0.86 m in 57.88 m (+1.48%)
+          from 340.00, 50.00 to 310.00, -0.50
+
+      """
+    expect run_on(before, after) == CommandResult { exit_code: 0, stdout }
+  })
+}
