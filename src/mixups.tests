@@ -1,0 +1,118 @@
+import vectors { vec2 }
+import ./comparison
+import ./geometry { Point, centroid }
+import ./runways { add_marker, drifted, jittered, moved, runway }
+import ./survey { Marker }
+
+// Returns what the crew is told to check, or nothing if the surveys aren't refused as mixed up.
+fn to_check(before: [Marker], after: [Marker]) -> List<Text> {
+  _ = comparison.compare(before, after) catch refusal {
+    message = refusal.message
+    named = message.strip_prefix("the surveys look mixed up: check ") else return []
+    return named.split_text(", or ").map(name => "{name}")
+  }
+
+  []
+}
+
+// Returns each way to mix up a survey, with its name.
+fn every_mixup(markers: [Marker]) -> List<(Text, List<Marker>)> {
+  var found: List<(Text, List<Marker>)> = [
+    ("east and north", moved(markers, at => vec2(at.y, at.x))),
+  ]
+  numbers = markers.filter_map(marker => marker.pole).sorted()
+  for i, low in numbers {
+    for high in numbers[i + 1..] {
+      renumbered = markers.map(marker => Marker {
+        ..marker,
+        pole: if marker.pole == low {
+          high
+        } else if marker.pole == high {
+          low
+        } else {
+          marker.pole
+        },
+      })
+
+      found.push(("poles {low} and {high}", renumbered))
+    }
+  }
+
+  found
+}
+
+// A slow model of the misfit, which shares no fit with the program.
+fn plain_misfit(before: [Marker], after: [Marker]) -> F64 {
+  pairs = before.filter(marker => not marker.is_flag()).filter_map(marker => {
+    after
+      .first_where(other => other.pole == marker.pole)
+      .map(other => (marker.at.vector(), other.at.vector()))
+  })
+
+  (from, to) = (centroid(pairs.map(pair => pair.0)), centroid(pairs.map(pair => pair.1)))
+  arms = pairs.map(((a, b)) => (a - from, b - to))
+  angle = arms.sum(((a, b)) => a.cross(b)).atan2(arms.sum(((a, b)) => a.dot(b)))
+  squares = arms.sum(((a, b)) => (b - a.rotate(vec2(angle.cos(), angle.sin()))).length_squared())
+  (squares / F64(arms.size)).sqrt()
+}
+
+// A pole on each distinct spot. Their numbers fall, so the file's order isn't theirs.
+fn poles_at(spots: [Point]) -> List<Marker> {
+  points = Set.of(spots).keys()
+  List.filled_by(points.size, i => Marker { pole: u64(points.size - i), at: points[i], line: i })
+}
+
+test "any one exchange in either survey of a runway is refused, and named" (
+  degrees: u16,
+  seed: u16,
+) {
+  var before = runway(flags: 5)
+  add_marker(edit before, 70.0, 300.0, 10)
+  stretched = moved(before, at => vec2(at.x * 1.02, at.y))
+  after = jittered(drifted(stretched, 730.0, -410.0, F64(degrees)), 0.5, seed).reversed()
+  expect to_check(before, after).is_empty()
+  for (name, mixed) in every_mixup(after) { expect to_check(before, mixed) == [name] }
+  for (name, mixed) in every_mixup(before) { expect to_check(mixed, after) == [name] }
+}
+
+type Spot = Int where 0 <= it <= 12
+type Error = Int where 1 <= it <= 20
+
+test "the exchanges that are named are those that a fresh fit of each would find" (
+  spots: [(Spot, Spot); 7],
+  error: Error,
+  choice: u8,
+  degrees: u16,
+  seed: u16,
+) {
+  grid = spots[..each(4..=7)].map(((x, y)) => Point { east: x * 30_000, north: y * 10_000 })
+  planted = poles_at(grid)
+  if planted.size < 4 { return }
+  choices =
+    every_mixup(jittered(drifted(planted, 90.0, -40.0, F64(degrees)), F64(error), seed)[1..])
+
+  // Each survey has a pole that the other lacks.
+  before = planted[..planted.size - 1]
+  after = choices[Int(choice) % choices.size].1
+  was = plain_misfit(before, after)
+  expect to_check(before, after)
+    == every_mixup(after.filter(marker => marker.pole != 1))
+      .filter(((_, mixed)) => was > 10.0 and plain_misfit(before, mixed) < was / 5.0)
+      .map(mixup => mixup.0)
+}
+
+test "poles that were only shifted and rotated are never mixed up, however they stand" (
+  spots: List<(i32, i32)>,
+  east: i32,
+  north: i32,
+  hundredths: u16,
+) {
+  (length, width) = each((1, 0), (1, 1), (20, 20))
+  before = poles_at(
+    [Point { east: 0, north: 0 }, Point { east: 500_000, north: 0 }]
+      + spots.map(((x, y)) => Point { east: Int(x) * length, north: Int(y) * width })
+  )
+
+  after = drifted(before, F64(east) / 100.0, F64(north) / 100.0, F64(hundredths) / 100.0)
+  expect comparison.compare(before, after).stretches.is_empty()
+}
