@@ -14,9 +14,6 @@
   flag. If the rows move sideways against the poles by over half the runway's width, each is paired
   with the next, and one whole row is listed as missing and another as new. Likewise, flags that
   stand only a meter or two apart can be paired one out, since the forecast isn't that exact.
-- **Should surveys that look mixed up be refused?** They aren't. If two poles' numbers are swapped,
-  or east and north are in one file, flags can be wrongly paired. The only signs are a large
-  rotation, many missing flags or large strain at the poles.
 - **How wide a rift puts a row in doubt?** With poles on both sides, it's two thirds of a spacing,
   even where the best guess is right. A narrower one is measured unless the pairing slipped or is a
   close call. Numbering the flag on each side settles it, unless the rift is so near most of the
@@ -38,11 +35,13 @@
    I'm not given measurements that rest on a guess.
 5. No marker drops out of sight: each is paired, or else listed as missing or new.
 6. If two neighbors moved apart or together by more than my limit, I'm sent to inspect them.
+7. A runway that was only shifted and rotated, by any angle, is never refused as mixed up.
 
 ## Other rules that a user would notice
 
 - Positions are rounded to the millimeter, and must be within 100,000 km of 0.
 - A survey is refused if it repeats a pole's number or a position. `07` and `7` are the same number.
+- A mix-up's message names `east and north` first, and then the poles in order of number.
 - A pole is astray if its distances to most of the other poles changed by over 20%. It's still
   paired, but is listed as out of line and isn't used. If fewer than two poles are left, the surveys
   are refused. A smaller move of a pole, or of a flag that's in no row, shows as strain.

@@ -38,6 +38,19 @@ The exit code is 0 whatever the findings, 1 for a mistake in a survey, 2 for a w
 a file that can't be read, and 3 if the output couldn't be written. A thousand markers take about a
 tenth of a second, and ten thousand take up to about ten seconds.
 
+## Poles
+
+Put a pole off each end of the runway, and a third well off the line between those two.
+
+**Mixed-up surveys are refused.** The misfit of all the poles that are in both surveys is the root
+mean square of the distances that are left after their best shift and rotation. If it's over 10 m,
+each single exchange is tried in the later survey: east with north, or the numbers of two of those
+poles. If any brings the misfit below a fifth of what it was, there's no report or table, the exit
+code is 1, and the message names each one that does. The mistake may be in either file, and neither
+is ever corrected.
+
+    iceflags: the surveys look mixed up: check east and north, or poles 1 and 2
+
 ## What's proved
 
 These hold for any two surveys that are accepted. They're about the comparison, from the markers

@@ -5,6 +5,7 @@ import ./forecast { Forecast, Target }
 import ./layout { Layout }
 import ./limits { Limits }
 import ./matching
+import ./mixups { Exchange }
 import ./neighbors
 import ./pairing { Pairing }
 import ./rigid { Motion }
@@ -29,9 +30,18 @@ pub data Comparison {
   drift: Drift,
 }
 
-pub table Refusal | message: Str {
-  too_few_poles   | "at least two numbered poles must be in both surveys"
-  poles_disagree  | "the distances between the poles don't agree: check their numbers and the units"
+pub type Refusal = too_few_poles | mixed_up(List<Exchange>) | poles_disagree
+
+pub fn Refusal.message(self) -> Text {
+  match self {
+    :too_few_poles => "at least two numbered poles must be in both surveys"
+    :mixed_up(exchanges) => {
+      to_check = exchanges.map(exchange => exchange.description()).join(", or ")
+      "the surveys look mixed up: check {to_check}"
+    }
+    :poles_disagree =>
+      "the distances between the poles don't agree: check their numbers and the units"
+  }
 }
 
 pub fn compare(before: [Marker], after: [Marker], limits: Limits = Limits {}) -> Comparison {
@@ -229,6 +239,8 @@ fn Comparison.measure(self, trusted: [Size]) -> List<Link> {
 fn steady_poles(pairing: Pairing) -> List<Size> {
   poles = pairing.paired()
   if poles.size < 2 { fail Refusal.too_few_poles }
+  exchanges = mixups.find(pairing)
+  if not exchanges.is_empty() { fail Refusal.mixed_up(exchanges) }
   tracks = pairing.tracks(poles)
   steady = poles.filter(pole => not drift.is_astray(pairing.track(pole), tracks))
   if steady.size < 2 { fail Refusal.poles_disagree }

@@ -11,15 +11,27 @@ pub data Drift { center: Vector, shift: Vector, turn: Vector }
 pub fn fit(tracks: [Track]) -> Drift {
   from = centroid(tracks.map(track => track.from))
   to = centroid(tracks.map(track => track.to))
-  var turn = vec2(0.0, 0.0)
-  for track in tracks {
-    a = track.from - from
-    b = track.to - to
-    turn += vec2(a.dot(b), a.cross(b))
-  }
 
-  // The sum is zero only if every angle fits equally well.
-  Drift { center: from, shift: to - from, turn: turn.normalize() else vec2(1.0, 0.0) }
+  // The total is zero only if every angle fits equally well.
+  Drift { center: from, shift: to - from, turn: total_turn(tracks).normalize() else vec2(1.0, 0.0) }
+}
+
+// Adds up how each marker turned about the center of them all.
+pub fn total_turn(tracks: [Track]) -> Vector {
+  from = centroid(tracks.map(track => track.from))
+  to = centroid(tracks.map(track => track.to))
+  var turn = vec2(0.0, 0.0)
+  for track in tracks { turn += turn_between(track.from - from, track.to - to) }
+  turn
+}
+
+// Returns the cosine and the sine of the angle from `a` to `b`, times both of their lengths.
+pub fn turn_between(a: Vector, b: Vector) -> Vector { vec2(a.dot(b), a.cross(b)) }
+
+// Returns the root mean square of the distances that the best drift leaves.
+pub fn misfit(tracks: [Track]) -> F64 {
+  best = fit(tracks)
+  (tracks.sum(track => best.leftover(track).length_squared()) / F64(tracks.size)).sqrt()
 }
 
 // Returns where the drift alone would take a point of the earlier survey.

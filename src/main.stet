@@ -44,7 +44,10 @@ fn run(options: Options) {
   before = read_survey(options.before)
   after = read_survey(options.after)
   chosen = Limits { offset: options.offset, strain: options.strain, noise: options.noise }
-  compared = comparison.compare(before, after, chosen) catch e { fail Failure.bad_input(e.message) }
+  compared = comparison.compare(before, after, chosen) catch e {
+    fail Failure.bad_input(e.message())
+  }
+
   output = match options.show {
     :report => report.text(compared)
     :pairs => tables.pairs(compared)

@@ -7,7 +7,7 @@ import ./survey { Marker }
 // Returns what the crew is told to check, or nothing if the surveys aren't refused as mixed up.
 fn to_check(before: [Marker], after: [Marker]) -> List<Text> {
   _ = comparison.compare(before, after) catch refusal {
-    message = refusal.message
+    message = refusal.message()
     named = message.strip_prefix("the surveys look mixed up: check ") else return []
     return named.split_text(", or ").map(name => "{name}")
   }
@@ -115,4 +115,45 @@ test "poles that were only shifted and rotated are never mixed up, however they 
 
   after = drifted(before, F64(east) / 100.0, F64(north) / 100.0, F64(hundredths) / 100.0)
   expect comparison.compare(before, after).stretches.is_empty()
+}
+
+// Poles 1, 2 and so on, at these positions in meters.
+fn numbered(spots: [(F64, F64)]) -> List<Marker> {
+  var markers = List<Marker>()
+  for i, (east, north) in spots { add_marker(edit markers, east, north, u64(i + 1)) }
+  markers
+}
+
+// Poles 1 and 2 changed places, which leaves each of them 14.14 m out.
+test "a misfit of exactly 10 m is accepted, anywhere on the grid" (east: i32, north: i32) {
+  (side, expected) = each<(F64, List<Text>)>((10.0, []), (10.001, ["poles 1 and 2"]))
+  others = [(400.0, 0.0), (0.0, 300.0)]
+  before = numbered([(0.0, 0.0), (10.0, side)] + others)
+  after = numbered([(10.0, side), (0.0, 0.0)] + others)
+  expect to_check(before, drifted(after, F64(east) / 100.0, F64(north) / 100.0, 0.0)) == expected
+}
+
+// The squared errors add up to 1,250 as numbered, and to 50 with poles 1 and 2 exchanged. The poles
+// are symmetric, so the other two ways to mirror them do just as well.
+test "an exchange that leaves exactly a fifth of the misfit isn't enough" (east: i32, north: i32) {
+  mirrors: List<Text> = ["east and north", "poles 1 and 2", "poles 3 and 4"]
+  (out, expected) = each<(F64, List<Text>)>((5.0, []), (4.999, mirrors))
+  before = numbered([(-10.0, 0.0), (10.0, 0.0), (0.0, -400.0), (0.0, 400.0)])
+  after = numbered([(10.0 + out, 0.0), (-10.0 - out, 0.0), (0.0, -400.0), (0.0, 400.0)])
+  expect to_check(before, drifted(after, F64(east) / 100.0, F64(north) / 100.0, 0.0)) == expected
+}
+
+// Each pole's distances to two of the other three have changed by over 20%, so all are astray.
+test "a mix-up is named even if it leaves too few poles that agree" {
+  others = [(100.0, 80.0), (450.0, 60.0)]
+  before = numbered([(0.0, 0.0), (500.0, 0.0)] + others)
+  after = numbered([(500.0, 0.0), (0.0, 0.0)] + others)
+  expect to_check(before, after) == ["poles 1 and 2"]
+}
+
+test "two close poles are told apart even if the others are across the whole grid" {
+  others = [(-9e7, -8e7), (9e7, 7e7)]
+  before = numbered([(0.0, 0.0), (0.0, 15.0)] + others)
+  after = numbered([(0.0, 15.0), (0.0, 0.0)] + others)
+  expect to_check(before, drifted(after, 0.0, 0.0, F64(each(0..5)))).has("poles 1 and 2")
 }
