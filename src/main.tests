@@ -324,3 +324,91 @@ test "nor is one whose middle pole moved a meter, across the line of the others"
     expect run_on(before, after) == CommandResult { exit_code: 0, stdout }
   })
 }
+
+test "with all the poles at one end, every flag is listed as beyond them" with scenarios {
+  with_tool(() => {
+    poles = "1,-40,-25\n2,-40,85\n3,-120,30\n"
+    before = flags_east(0, 0) + flags_east(0, 60) + poles
+    rifted = [0, 60, 120, 180, 300, 360, 420, 480]
+    after = [0, 60].flat_map(north => rifted.map(east => ",{east},{north}\n")).join("") + poles
+    stdout = """
+      Overall movement
+        Drift     none
+        Rotation  none
+
+      Local stretching
+        Along the rows  +0.00%, the median of 12 lengths
+        Elsewhere       +0.00%, the median of 11 lengths
+
+      Markers
+        Before  3 poles, 16 flags
+        After   3 poles, 16 flags
+        Paired  3 poles, 14 flags
+
+      Rows
+        row 1  8 flags  running east from line 2 to line 9
+        row 2  8 flags  running east from line 10 to line 17
+
+      Ambiguous rows: none
+
+      Beyond the poles
+        row 1  flags 1 to 8  a wide rift here could go unseen
+        row 2  flags 1 to 8  a wide rift here could go unseen
+
+      Missing markers
+        row 1 flag 5 (line 6)   expected at 240.00, 0.00
+        row 2 flag 5 (line 14)  expected at 240.00, 60.00
+
+      New markers
+        flag (line 9 of the later survey)   at 480.00, 0.00
+        flag (line 17 of the later survey)  at 480.00, 60.00
+
+      Out of line: none
+
+      Unusual strain: none
+
+      """
+    expect run_on(before, after) == CommandResult { exit_code: 0, stdout }
+  })
+}
+
+test "each end that's beyond the poles has a line, and a lost pole doesn't count" with scenarios {
+  with_tool(() => {
+    before = flags_east(0, 0) + "1,69,-30\n2,349,-30\n3,460,-30\n"
+    after = flags_east(100, 50) + "1,169,20\n2,449,20\n"
+    stdout = """
+      Overall movement
+        Drift     111.80 m toward 063.4 degrees (north-east)
+        Rotation  none
+
+      Local stretching
+        Along the rows  +0.00%, the median of 7 lengths
+        Elsewhere       +0.00%, the median of 4 lengths
+
+      Markers
+        Before  3 poles, 8 flags
+        After   2 poles, 8 flags
+        Paired  2 poles, 8 flags
+
+      Rows
+        row 1  8 flags  running east from line 2 to line 9
+
+      Ambiguous rows: none
+
+      Beyond the poles
+        row 1  flag 1        a wide rift here could go unseen
+        row 1  flags 7 to 8  a wide rift here could go unseen
+
+      Missing markers
+        pole 3 (line 12)  expected at 560.00, 20.00
+
+      New markers: none
+
+      Out of line: none
+
+      Unusual strain: none
+
+      """
+    expect run_on(before, after) == CommandResult { exit_code: 0, stdout }
+  })
+}
