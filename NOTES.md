@@ -7,9 +7,6 @@
   and two thirds of a spacing from its expected place.
 - **A row that moves by a whole spacing** against the poles looks exactly like one that lost a flag
   at one end and gained one at the other. It's reported as the latter, since the poles say so.
-- **Must there be a pole beyond each end of the runway?** It isn't required. But without one, a rift
-  that's a whole number of spacings wide reads as lost flags and new ones. If the row's last flag
-  was lost too, any wide rift reads as a lost flag and a narrow crack. Neither gives a warning.
 - **Should a slide across the rows be ambiguous too?** The spec speaks only of sliding a row by one
   flag. If the rows move sideways against the poles by over half the runway's width, each is paired
   with the next, and one whole row is listed as missing and another as new. Likewise, flags that
@@ -36,6 +33,7 @@
 5. No marker drops out of sight: each is paired, or else listed as missing or new.
 6. If two neighbors moved apart or together by more than my limit, I'm sent to inspect them.
 7. A runway that was only shifted and rotated, by any angle, is never refused as mixed up.
+8. Every flag of a row that's beyond the poles is listed as such, and no other.
 
 ## Other rules that a user would notice
 
@@ -65,6 +63,8 @@
 - An ambiguous row has no lengths, no flags out of line and no say in the drift. Its missing flags,
   and new ones on its line up to three steps past its ends, are marked as uncertain. `--show pairs`
   gives the best guess at its pairs, marked as such.
+- A row that curls back can have flags beyond the poles that aren't at its ends. Each run of them
+  gets a line, as an end does.
 - One or two flags that moved over `--offset` without their neighbors are "probably replanted". They
   have no say in the drift, and lengths step over them, as they do over missing flags. Three or more
   that moved sideways together are a bend in the row, and are still measured. So are end flags that

@@ -2,8 +2,8 @@
 
 `iceflags` compares two surveys of the markers on an ice runway. Starting from a few numbered poles,
 it fits the overall drift and rotation, pairs the look-alike flags, and measures between neighbors.
-It lists missing and new markers, flags out of line, stretches of unusual strain, and rows that are
-too ambiguous to measure.
+It lists missing and new markers, flags out of line, stretches of unusual strain, rows that are too
+ambiguous to measure, and flags that the poles can't check.
 
     stet release -o out/iceflags
     out/iceflags example/2025.csv example/2026.csv
@@ -51,6 +51,19 @@ is ever corrected.
 
     iceflags: the surveys look mixed up: check east and north, or poles 1 and 2
 
+**Flags with no pole beyond them are listed,** since a wide rift there can look like lost flags and
+new ones. Positions are taken in the earlier survey, along the line from a row's first flag to its
+last. A flag is beyond the poles if it's more than 10 m before all of them, or more than 10 m past
+all of them. Each paired pole counts, however far to the side, unless it's astray, which means that
+its distances to most of the others changed by over 20%.
+
+    Beyond the poles
+      row 1  flag 1        a wide rift here could go unseen
+      row 1  flags 7 to 8  a wide rift here could go unseen
+
+Missing flags and those of ambiguous rows are listed too. Being listed changes no measurement and
+neither CSV table. With no such flags, the report leaves the section out.
+
 ## What's proved
 
 These hold for any two surveys that are accepted. They're about the comparison, from the markers
@@ -77,13 +90,17 @@ is only tested.
   most twice those as paired.
 - Nothing is measured to a flag of an ambiguous row, or to a marker that's called replanted. This
   relies on no flag being in two rows, which is checked on every run.
+- The flags of a row that are found to be beyond the poles are exactly those more than 10 m before
+  or past all the poles that count. Choosing those poles, and giving each end one line, are only
+  tested.
 
 ## What's only tested
 
-The drift, finding the rows and their spacing, choosing each flag's partner, flags out of line,
-reading the files and wording the output. The tests use made-up runways whose true pairs are known,
-with stretch, shear, bends, noise, cracks, rifts, gaps, bars of close flags, and lost and replanted
-flags. The matcher and the choice of neighbors are also compared with brute force, and the report
+Refusing mixed-up surveys and never one that was only shifted and rotated, the drift, finding the
+rows and their spacing, choosing each flag's partner, flags out of line, reading the files and
+wording the output. The tests use made-up runways whose true pairs are known, with stretch, shear,
+bends, noise, cracks, rifts, gaps, bars of close flags, and lost and replanted flags. The search for
+mix-ups, the matcher and the choice of neighbors are also compared with brute force, and the report
 and the tables with the findings. It hasn't been tried on a real survey.
 
 Across a rift of up to two spacings, with poles off both ends of the row, the tests find no flag

@@ -1,5 +1,6 @@
 // Runs each stage of the comparison in turn.
 import ./alignment { Stray }
+import ./coverage { Overhang }
 import ./drift { Drift }
 import ./forecast { Forecast, Target }
 import ./layout { Layout }
@@ -12,7 +13,7 @@ import ./rigid { Motion }
 import ./seams { Seam }
 import ./sliding { CloseCall }
 import ./strain { Link, Stretch }
-import ./survey { Marker, has_distinct_poles }
+import ./survey { Marker, has_distinct_poles, points_of }
 
 // Why a row's pairing can't be trusted.
 pub type Ambiguity = close_call(CloseCall) | seam(Seam)
@@ -22,8 +23,9 @@ pub data Comparison {
   limits: Limits,
   layout: Layout,
   pairing: Pairing,
-  targets: List<Target>,          // where each marker was looked for
-  ambiguities: List<Ambiguity?>,  // one for each row
+  targets: List<Target>,            // where each marker was looked for
+  ambiguities: List<Ambiguity?>,    // one for each row
+  overhangs: List<List<Overhang>>,  // each row's flags that are beyond the poles
   strays: List<Stray> = [],
   links: List<Link> = [],
   stretches: List<Stretch> = [],
@@ -93,6 +95,17 @@ pub fn compare(before: [Marker], after: [Marker], limits: Limits = Limits {}) ->
     }
   }
 
+  // Every flag of a row that's beyond the steady poles is listed, and no other.
+  claim if succeeds {
+    result.overhangs.size == result.layout.rows.size and every number, row in result.layout.rows {
+      coverage.holds_just_those_beyond(
+        result.overhangs[number],
+        points_of(before, row.flags),
+        points_of(before, steady_poles(Pairing.of_poles(before, after))),
+      )
+    }
+  }
+
   // If every paired marker was only shifted and rotated, there's no strain to inspect.
   claim if succeeds {
     every motion: Motion {
@@ -113,7 +126,18 @@ pub fn compare(before: [Marker], after: [Marker], limits: Limits = Limits {}) ->
     seam.map(found => Ambiguity.seam(found))
   })
 
-  var compared = Comparison { limits, layout, pairing, targets, ambiguities, drift: forecast.drift }
+  pole_points = points_of(before, poles)
+  overhangs = layout.rows.map(row => coverage.overhangs(points_of(before, row.flags), pole_points))
+  var compared = Comparison {
+    limits,
+    layout,
+    pairing,
+    targets,
+    ambiguities,
+    overhangs,
+    drift: forecast.drift,
+  }
+
   compared.strays = compared.stray_flags() + compared.stray_poles(poles)
   trusted = compared.trusted_markers()
   compared.drift = drift.fit(pairing.tracks(trusted))

@@ -16,6 +16,7 @@ pub fn text(compared: Comparison) -> Text {
     section("Markers", count_lines(compared)),
     section("Rows", row_lines(compared)),
     section("Ambiguous rows", ambiguity_lines(compared)),
+    section_if_any("Beyond the poles", overhang_lines(compared)),
     section("Missing markers", missing_lines(compared)),
     section("New markers", added_lines(compared)),
     section("Out of line", stray_lines(compared)),
@@ -23,7 +24,13 @@ pub fn text(compared: Comparison) -> Text {
       "Unusual strain",
       compared.stretches.flat_map(stretch => stretch_lines(compared, stretch)),
     ),
-  ].join("\n")
+  ]
+    .filter(block => not block.is_empty())
+    .join("\n")
+}
+
+fn section_if_any(title: Str, rows: [List<Text>]) -> Text {
+  if rows.is_empty() { "" } else { section(title, rows) }
 }
 
 fn section(title: Str, rows: [List<Text>]) -> Text {
@@ -111,6 +118,19 @@ fn seam_text(compared: Comparison, seam: Seam) -> (Text, Text) {
     "its movement jumps by {seam.jump.to_fixed(2)} m from {ends}",
     "the flag on each side of any rift",
   )
+}
+
+fn overhang_lines(compared: Comparison) -> List<List<Text>> {
+  var lines = List<List<Text>>()
+  for index, overhangs in compared.overhangs {
+    for overhang in overhangs {
+      (first, last) = (overhang.first + 1, overhang.last + 1)
+      flags = if first == last { "flag {first}" } else { "flags {first} to {last}" }
+      lines.push(["row {index + 1}", flags, "a wide rift here could go unseen"])
+    }
+  }
+
+  lines
 }
 
 fn missing_lines(compared: Comparison) -> List<List<Text>> {

@@ -7,6 +7,10 @@ pub data Marker { pole: u64?, at: Point, line: Int }
 
 pub fn Marker.is_flag(self) -> Bool { @pole is none }
 
+pub fn points_of(markers: [Marker], indexes: [Size]) -> List<Point> {
+  indexes.map(index => markers[index].at)
+}
+
 pub spec fn has_distinct_poles(markers: [Marker]) -> Bool {
   every i, marker in markers {
     every j in 0..i { marker.pole is none or marker.pole != markers[j].pole }
