@@ -65,7 +65,7 @@ pub fn Layout.of(markers: [Marker]) -> Layout {
   layout.rows = layout.choose_rows(layout.straight_chains())
   for number, row in layout.rows {
     for position, flag in row.flags {
-      invariant layout.has_rows_placed(number)
+      invariant layout.has_rows_placed(number)  // The earlier rows keep their places.
       invariant every placed in row.flags[..position] { layout.is_placed(placed, number) }
 
       if layout.places[flag] is not none { panic("no flag is in two rows") }

@@ -41,7 +41,7 @@ pub proof fn keeps_length(
 
   // Neither length can be 4 more than the other. The argument is the same in both directions.
   scaled_bounds(scale, before, squared_distance(a, b))
-  scaled_bounds(scale, after, squared_distance(a2, b2))
+  scaled_bounds(scale, after, squared_distance(a2, b2))  // This is for the other direction.
   stays_within(exact_x, exact_y, found_x, found_y, scale * (before + 1), scale)
   stays_within(found_x, found_y, exact_x, exact_y, scale * (after + 1), scale)
   root_below(scale * after, scale * (before + 1) + 3 * scale)
