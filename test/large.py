@@ -1,5 +1,5 @@
 #!/usr/bin/env python3
-"""Runs the built program on 4,000 flags, many times what a runway has, and checks every pair."""
+"""Runs the built program on 4,000 flags and then on 10,000 poles, many times what a runway has."""
 import csv
 import math
 import os
@@ -46,3 +46,12 @@ for index, pair in enumerate(pairs):
 report = run()
 for line in ["Ambiguous rows: none", "Out of line: none", "Unusual strain: none", "rows  +0.10%"]:
     assert line in report, line
+
+# There are 50 million exchanges to try here, so a new fit for each would never finish.
+poles = [(i, 50 * (i // 50), 50 * (i % 50)) for i in range(10_000)]
+save("before.csv", poles)
+save("after.csv", [carried({3: 9000, 9000: 3}.get(pole, pole), x, y) for pole, x, y in poles])
+command = [os.environ["PROGRAM"], "before.csv", "after.csv"]
+refused = subprocess.run(command, capture_output=True, text=True, timeout=60)
+assert (refused.returncode, refused.stdout) == (1, "")
+assert refused.stderr.endswith("mixed up: check poles 3 and 9000\n"), refused.stderr
