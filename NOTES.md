@@ -2,26 +2,7 @@
 
 ## Open questions about the spec
 
-- **How close is "about equally well"?** A slide counts if it leaves the flags no more than twice
-  as far from where they were expected. For an even row, that means a row that sits between a third
-  and two thirds of a spacing from its expected place.
-- **A row that moves by a whole spacing** against the poles looks exactly like one that lost a flag
-  at one end and gained one at the other. It's reported as the latter, since the poles say so.
-- **Should a slide across the rows be ambiguous too?** The spec speaks only of sliding a row by one
-  flag. If the rows move sideways against the poles by over half the runway's width, each is paired
-  with the next, and one whole row is listed as missing and another as new. Likewise, flags that
-  stand only a meter or two apart can be paired one out, since the forecast isn't that exact.
-- **How wide a rift puts a row in doubt?** With poles on both sides, it's two thirds of a spacing,
-  even where the best guess is right. A narrower one is measured unless the pairing slipped or is a
-  close call. Numbering the flag on each side settles it, unless the rift is so near most of the
-  poles that those two count as astray.
-- **What is the spacing of a row with many gaps?** It's the step that explains the row with the
-  fewest lost flags, where a flag that's out of step counts as eight lost ones. So a short row with
-  one extra flag halfway between two others is taken to have half the spacing.
-- **Is a flag out of line if it was already crooked last season?** It's taken not to be. Only
-  movement between the two surveys is reported.
-- **What strain is unusual?** The spec gives no number, so it's a setting. Surveys have no dates,
-  so it's the strain between the two surveys, and not a yearly rate.
+None. The owner's answers to the earlier ones are under "Settled by the owner".
 
 ## Rules that must always hold
 
@@ -76,3 +57,26 @@
   strain.
 - Unusual lengths that follow one another along a row, and all grew or all shrank, are one stretch.
 - The drift is that of the center of the markers that were measured. Bearings are from grid north.
+
+### Settled by the owner
+
+- A slide fits "about equally well" if it leaves the flags no more than twice as far from where they
+  were expected. For an even row, that means a row that sits between a third and two thirds of a
+  spacing from its expected place.
+- A row that moves by a whole spacing against the poles looks exactly like one that lost a flag at
+  one end and gained one at the other. It's reported as the latter, since the poles say so.
+- A pole beyond each end of the runway is advised, and isn't required.
+- A slide across the rows isn't ambiguous. If the rows move sideways against the poles by over half
+  the runway's width, each is paired with the next, and one whole row is listed as missing and
+  another as new. Nor are flags ambiguous for standing only a meter or two apart.
+- With poles on both sides, a rift of two thirds of a spacing puts a row in doubt, even where the
+  best guess is right. A narrower one is measured unless the pairing slipped or is a close call.
+  Numbering the flag on each side settles it, unless the rift is so near most of the poles that
+  those two count as astray.
+- The spacing of a row with many gaps is the step that explains the row with the fewest lost flags,
+  where a flag that's out of step counts as eight lost ones. So a short row with one extra flag
+  halfway between two others is taken to have half the spacing.
+- A flag that was already crooked last season isn't out of line. Only movement between the two
+  surveys is reported.
+- What strain is unusual is a setting. Surveys have no dates, so it's the strain between the two
+  surveys, and not a yearly rate.

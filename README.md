@@ -103,9 +103,18 @@ bends, noise, cracks, rifts, gaps, bars of close flags, and lost and replanted f
 mix-ups, the matcher and the choice of neighbors are also compared with brute force, and the report
 and the tables with the findings. It hasn't been tried on a real survey.
 
+## Limits
+
+- A mix-up can go unnoticed with only two poles, or with poles nearly in a line. So can two mix-ups
+  at once, since only single exchanges are tried.
+- Rows that move sideways by over half the distance between them, and flags a meter or two apart,
+  can be wrongly paired.
+- Numbering the flags beside a rift that's near most of the poles may not settle the row.
+- A survey must be saved as UTF-8.
+
 Across a rift of up to two spacings, with poles off both ends of the row, the tests find no flag
-taken for another unless its row is ambiguous. That can still happen without a warning where a row
-has no pole close beyond the rift, if:
+taken for another unless its row is ambiguous. Where a row has no pole close beyond the rift, that
+can still happen, with no warning but any lines under "Beyond the poles", if:
 
 - the rift is about a whole number of spacings wide, or flags at the rift or the row's end were lost
 - the rift is in a gap so long that it splits the row in two
