@@ -114,7 +114,22 @@ test "poles that were only shifted and rotated are never mixed up, however they 
   )
 
   after = drifted(before, F64(east) / 100.0, F64(north) / 100.0, F64(hundredths) / 100.0)
-  expect comparison.compare(before, after).stretches.is_empty()
+  expect_no_mixup_or_strain(before, after)
+}
+
+fn expect_no_mixup_or_strain(before: [Marker], after: [Marker]) {
+  compared = comparison.compare(before, after) catch :poles_disagree {
+    // Rounding can change a distance by 3 mm, which makes poles astray if they all but touch.
+    expect before.any(a => before.any(b => a != b and a.at.length_to(b.at) < 15))
+    return
+  }
+
+  expect compared.stretches.is_empty()
+}
+
+test "poles a millimeter apart can disagree from rounding alone, but aren't mixed up" {
+  before = numbered([(0.0, 0.0), (500.0, 0.0), (0.002, 0.0), (0.001, 0.0)])
+  expect_no_mixup_or_strain(before, drifted(before, 0.0, 0.0, 491.41))
 }
 
 // Poles 1, 2 and so on, at these positions in meters.
