@@ -2,7 +2,12 @@
 
 ## Open questions about the spec
 
-None. The owner's answers to the earlier ones are under "Settled by the owner".
+1. Can a slip of zero be unusual? In a tight bend, a length's offsets can be over both limits but
+   have opposite signs, which makes its slip zero. It's taken not to have slipped, and isn't listed.
+2. How far out may a flag be, and still have "moved together" with others beside a crack? It's taken
+   to be `--offset`, and each side may also have turned or stretched evenly.
+
+The owner's answers to the earlier ones are under "Settled by the owner".
 
 ## Rules that must always hold
 
@@ -15,6 +20,9 @@ None. The owner's answers to the earlier ones are under "Settled by the owner".
 6. If two neighbors moved apart or together by more than my limit, I'm sent to inspect them.
 7. A runway that was only shifted and rotated, by any angle, is never refused as mixed up.
 8. Every flag of a row that's beyond the poles is listed as such, and no other.
+9. Shifting or rotating the whole runway, by any angle, never shows as slip, whatever the options.
+10. Every measured length that slipped by more than my limits is listed, and no other.
+11. Looking for slip changes no marker's partner.
 
 ## Other rules that a user would notice
 
@@ -50,11 +58,18 @@ None. The owner's answers to the earlier ones are under "Settled by the owner".
   have no say in the drift, and lengths step over them, as they do over missing flags. Three or more
   that moved sideways together are a bend in the row, and are still measured. So are end flags that
   carry on a bend.
+- Where three or more flags on each side of a crack moved together, none of them is replanted,
+  whatever `--slip` is. One or two replanted flags may stand among them.
+- If a row's unusual slips all go one way, and cut it into pieces of three or more paired flags,
+  bends are judged in each piece as if it were a row. A replanted flag that a slipped length steps
+  over is in neither piece. How far a replanted flag moved is still judged against its whole row.
 - A row's end flag that moved along the row shows as strain, since a crack would look the same. If
   it moved sideways too, it's listed as a bend, and not as replanted.
 - Neighbors are flags that are next to each other in a row, and any two markers that have no third
-  closer to both. Only their distance is measured, so one row sliding a little past another isn't
-  strain.
+  closer to both. Strain is only the change in their distance, so one row sliding a little past
+  another shows as slip.
+- An offset that's exactly on a limit for slip isn't over it. The L and R of that limit are whole
+  millimeters, as `--show lengths` gives them.
 - Unusual lengths that follow one another along a row, and all grew or all shrank, are one stretch.
 - The drift is that of the center of the markers that were measured. Bearings are from grid north.
 
