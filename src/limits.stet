@@ -11,6 +11,7 @@ pub data Limits {
   offset: Offset = 1,     // in meters
   strain: Percent = 0.2,  // its units are parts per million
   noise: Noise = 0.1,     // in meters, so its units are millimeters
+  slip: Offset = 0.5,     // in meters too
 }
 
 // Returns how far a length can change before that's unusual. Both are in meters.
