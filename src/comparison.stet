@@ -12,6 +12,7 @@ import ./pairing { Pairing }
 import ./rigid { Motion }
 import ./seams { Seam }
 import ./sliding { CloseCall }
+import ./slip { Slip }
 import ./strain { Link, Stretch }
 import ./survey { Marker, has_distinct_poles, points_of }
 
@@ -29,6 +30,7 @@ pub data Comparison {
   strays: List<Stray> = [],
   links: List<Link> = [],
   stretches: List<Stretch> = [],
+  slips: List<Slip?> = [],  // one for each link
   drift: Drift,
 }
 
@@ -143,6 +145,7 @@ pub fn compare(before: [Marker], after: [Marker], limits: Limits = Limits {}) ->
   compared.drift = drift.fit(pairing.tracks(trusted))
   compared.links = compared.measure(trusted)
   compared.stretches = strain.unusual_stretches(compared.links, limits)
+  compared.slips = slip.measure(compared.links, pairing, limits)
   prove every motion: Motion {
     if compared.is_carried_by(motion) { compared.stretches.is_empty() }
   } by {

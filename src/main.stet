@@ -16,6 +16,7 @@ data Options {
   offset: Offset = Limits {}.offset,  // how far a flag may move out of line
   strain: Percent = Limits {}.strain,  // how much a length may change, on top of the noise
   noise: Noise = Limits {}.noise,  // how much a length may change from survey error alone
+  slip: Offset = Limits {}.slip,  // how far a length may slip sideways
   show: View = :report,  // the report, or a CSV of every pair or every measured length
 }
 
@@ -27,6 +28,7 @@ Options is cli.Cli {
   offset as "--offset METERS",
   strain as "--strain PERCENT",
   noise as "--noise METERS",
+  slip as "--slip METERS",
   show as "--show"
 }
 
@@ -43,7 +45,13 @@ fn read_survey(file: cli.File) -> List<Marker> {
 fn run(options: Options) {
   before = read_survey(options.before)
   after = read_survey(options.after)
-  chosen = Limits { offset: options.offset, strain: options.strain, noise: options.noise }
+  chosen = Limits {
+    offset: options.offset,
+    strain: options.strain,
+    noise: options.noise,
+    slip: options.slip,
+  }
+
   compared = comparison.compare(before, after, chosen) catch e {
     fail Failure.bad_input(e.message())
   }

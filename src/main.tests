@@ -148,11 +148,11 @@ test "--show lengths has every length that was measured" with scenarios {
     before = "1,-50,0\n,0,0\n,50,0\n,100,0\n2,150,0\n"
     after = "1,-50,0\n,0,0\n,49.9,0\n,99,0\n2,149,0\n"
     expect run_on(before, after, "--show lengths").stdout == """
-      from_line,to_line,row,before,after,change,percent,unusual
-      3,4,1,50.000,49.900,-0.100,-0.200,no
-      4,5,1,50.000,49.100,-0.900,-1.800,yes
-      2,3,,50.000,50.000,0.000,0.000,no
-      5,6,,50.000,50.000,0.000,0.000,no
+      from_line,to_line,row,before,after,change,percent,unusual,slip,slipped
+      3,4,1,50.000,49.900,-0.100,-0.200,no,0.000,no
+      4,5,1,50.000,49.100,-0.900,-1.800,yes,0.000,no
+      2,3,,50.000,50.000,0.000,0.000,no,0.000,no
+      5,6,,50.000,50.000,0.000,0.000,no,0.000,no
 
       """
   })
@@ -410,5 +410,58 @@ test "each end that's beyond the poles has a line, and a lost pole doesn't count
 
       """
     expect run_on(before, after) == CommandResult { exit_code: 0, stdout }
+  })
+}
+
+// Flags that run east, 60 m apart. Each is north of the line by one of `norths`.
+fn flags_at(east: Int, norths: [F64]) -> Text {
+  List.filled_by(norths.size, flag => ",{east + flag * 60},{norths[flag]}\n").join("")
+}
+
+fn long_row_with_end_poles() -> Text { flags_at(0, [0.0; 12]) + "1,-40,7\n2,700,7\n" }
+
+// The runway has turned right around. Flag 3 was replanted, and flag 7 was lost beside a crack.
+test "--show lengths has each length's slip" with scenarios {
+  with_tool(() => {
+    after = ",900,450\n,840,450\n,780,447\n,720,450\n,660,450\n,600,450\n"
+      + ",480,450.9\n,420,450.9\n,360,450.9\n,300,450.9\n,240,450.9\n1,940,443\n2,200,443.9\n"
+    stdout = """
+      from_line,to_line,row,before,after,change,percent,unusual,slip,slipped
+      2,3,1,60.000,60.000,0.000,0.000,no,0.000,no
+      3,5,1,120.000,120.000,0.000,0.000,no,0.000,no
+      5,6,1,60.000,60.000,0.000,0.000,no,0.000,no
+      6,7,1,60.000,60.000,0.000,0.000,no,0.000,no
+      7,9,1,120.000,120.003,0.003,0.003,no,-0.900,yes
+      9,10,1,60.000,60.000,0.000,0.000,no,0.000,no
+      10,11,1,60.000,60.000,0.000,0.000,no,0.000,no
+      11,12,1,60.000,60.000,0.000,0.000,no,0.000,no
+      12,13,1,60.000,60.000,0.000,0.000,no,0.000,no
+      2,14,,40.607,40.607,0.000,0.000,no,0.000,no
+      13,15,,40.607,40.607,0.000,0.000,no,0.000,no
+
+      """
+    expect run_on(long_row_with_end_poles(), after, "--show lengths")
+      == CommandResult { exit_code: 0, stdout }
+    expect run_on(long_row_with_end_poles(), after, "--show lengths --slip 0.9").stdout
+      == stdout.replace("-0.900,yes", "-0.900,no")
+  })
+}
+
+test "a length with no references has a blank slip" with scenarios {
+  with_tool(() => {
+    poles = "1,0,0\n2,50,0\n"
+    expect run_on(poles, poles, "--show lengths").stdout
+      .ends_with("slipped\n2,3,,50.000,50.000,0.000,0.000,no,,no\n")
+  })
+}
+
+test "--slip is refused as --offset is" with scenarios {
+  with_tool(() => {
+    survey = runway_with_corner_poles()
+    expect run_on(survey, survey, "--slip 0").stderr.contains("more than 0")
+    for meters in ["0", "-1", "0.0001", "far"] {
+      stderr = run_on(survey, survey, "--offset {meters}").stderr.replace("--offset", "--slip")
+      expect run_on(survey, survey, "--slip {meters}") == CommandResult { exit_code: 2, stderr }
+    }
   })
 }

@@ -72,9 +72,11 @@ fn blanks(count: Size) -> List<Text> { List.filled(count, "") }
 pub fn lengths(compared: Comparison) -> Text {
   var sheet = csv.Writer.for_programs(',', line_ending: :lf)
   sheet.write_row([
-    "from_line", "to_line", "row", "before", "after", "change", "percent", "unusual",
+    "from_line", "to_line", "row", "before", "after", "change", "percent", "unusual", "slip",
+    "slipped",
   ])
-  for link in compared.links {
+  for i, link in compared.links {
+    slip = compared.slips[i]
     sheet.write_row([
       "{compared.pairing.before[link.ends.first].line}",
       "{compared.pairing.before[link.ends.second].line}",
@@ -84,6 +86,8 @@ pub fn lengths(compared: Comparison) -> Text {
       fixed(meters(link.change()), 3),
       fixed(link.percent(), 3),
       if link.is_unusual(compared.limits) { "yes" } else { "no" },
+      slip.map(found => fixed(found.meters, 3)) else "",
+      if slip?.is_unusual == true { "yes" } else { "no" },
     ])
   }
 

@@ -83,6 +83,12 @@ test "the report and the tables give every finding, and none that rests on a gue
     (was, now) = (millimeters(cells[3]), millimeters(cells[4]))
     expect (was, now, millimeters(cells[5])) == (link.before, link.after, now - was)
     expect (cells[7] == "yes") == (((now - was).abs() - 250) * 1000 > was * 3)
+    expect cells[8].is_empty() == (compared.slips[i] is none)
+    expect (cells[9] == "yes") == (compared.slips[i]?.is_unusual == true)
+    if compared.slips[i] is some(slip) {
+      expect (F64(millimeters(cells[8])) - slip.meters * 1000.0).abs() <= 0.5
+    }
+
     expect [link.ends.first, link.ends.second].all(
       end => markers[end][0] is "paired" | "out of line"
     )
