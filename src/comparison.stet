@@ -15,6 +15,7 @@ import ./sliding { CloseCall }
 import ./slip { Slip }
 import ./strain { Link, Stretch }
 import ./survey { Marker, has_distinct_poles, points_of }
+import ./zones { Zone }
 
 // Why a row's pairing can't be trusted.
 pub type Ambiguity = close_call(CloseCall) | seam(Seam)
@@ -31,6 +32,7 @@ pub data Comparison {
   links: List<Link> = [],
   stretches: List<Stretch> = [],
   slips: List<Slip?> = [],  // one for each link
+  zones: List<Zone> = [],   // the unusual ones
   drift: Drift,
 }
 
@@ -146,6 +148,7 @@ pub fn compare(before: [Marker], after: [Marker], limits: Limits = Limits {}) ->
   compared.links = compared.measure(trusted)
   compared.stretches = strain.unusual_stretches(compared.links, limits)
   compared.slips = slip.measure(compared.links, pairing, limits)
+  compared.zones = zones.find(compared.links, compared.slips, layout)
   prove every motion: Motion {
     if compared.is_carried_by(motion) { compared.stretches.is_empty() }
   } by {

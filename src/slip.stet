@@ -8,6 +8,8 @@ import ./turns { Turn }
 // `meters` is positive to the left. A slip of zero is never unusual.
 pub data Slip { meters: F64, is_unusual: Bool }
 
+pub fn Slip.is_to_left(self) -> Bool { @meters > 0.0 }
+
 // Returns each link's slip, or none if it has no references. Each row's links must be together and
 // in order.
 pub fn measure(links: [Link], pairing: Pairing, limits: Limits) -> List<Slip?> {
