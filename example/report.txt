@@ -37,3 +37,5 @@ Unusual strain
   row 2 flag 10 (line 30) to row 2 flag 12 (line 32)
     stretched 1.39 m in 160.18 m (+0.86%), most just after row 2 flag 11 (line 31) (+1.18%)
     from 4725.16, 7699.51 to 4876.66, 7755.65
+
+Sideways slip: none

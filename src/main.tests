@@ -43,6 +43,8 @@ test "reports the movement, the rows, and what's missing and new" with scenarios
 
       Unusual strain: none
 
+      Sideways slip: none
+
       """
   })
 }
@@ -104,9 +106,12 @@ test "strain is unusual if it's over --strain and --noise together" with scenari
           squeezed 1.00 m in 100.00 m (-1.00%), most just after row 1 flag 2 (line 4) (-1.40%)
           from 0.00, 0.00 to 99.00, 0.00
 
+      Sideways slip: none
+
       """)
     expect run_on(before, after, "--strain 1 --noise 0.199").stdout.contains("squeezed 0.70 m")
-    expect run_on(before, after, "--strain 1 --noise 0.2").stdout.ends_with("strain: none\n")
+    expect run_on(before, after, "--strain 1 --noise 0.2").stdout
+      .ends_with("strain: none\n\nSideways slip: none\n")
     expect run_on(before, after, "--noise 0").exit_code == 2
   })
 }
@@ -278,6 +283,8 @@ test "a runway that turned by a right angle isn't mixed up" with scenarios {
 
       Unusual strain: none
 
+      Sideways slip: none
+
       """
     expect run_on(before, after) == CommandResult { exit_code: 0, stdout }
   })
@@ -318,6 +325,14 @@ test "nor is one whose middle pole moved a meter, across the line of the others"
           from 280.00, 50.00 to 310.00, -0.50
         row 1 flag 5 (line 6) to pole 2 (line 11)
           stretched 0.86 m in 57.88 m (+1.48%)
+          from 340.00, 50.00 to 310.00, -0.50
+
+      Sideways slip
+        row 1 flag 4 (line 5) to pole 2 (line 11)
+          slipped 0.52 m to the right
+          from 280.00, 50.00 to 310.00, -0.50
+        row 1 flag 5 (line 6) to pole 2 (line 11)
+          slipped 0.52 m to the left
           from 340.00, 50.00 to 310.00, -0.50
 
       """
@@ -367,6 +382,8 @@ test "with all the poles at one end, every flag is listed as beyond them" with s
 
       Unusual strain: none
 
+      Sideways slip: none
+
       """
     expect run_on(before, after) == CommandResult { exit_code: 0, stdout }
   })
@@ -407,6 +424,8 @@ test "each end that's beyond the poles has a line, and a lost pole doesn't count
       Out of line: none
 
       Unusual strain: none
+
+      Sideways slip: none
 
       """
     expect run_on(before, after) == CommandResult { exit_code: 0, stdout }
@@ -463,5 +482,156 @@ test "--slip is refused as --offset is" with scenarios {
       stderr = run_on(survey, survey, "--offset {meters}").stderr.replace("--offset", "--slip")
       expect run_on(survey, survey, "--slip {meters}") == CommandResult { exit_code: 2, stderr }
     }
+  })
+}
+
+// A row of this many flags, whose later half is further north than the rest.
+fn cracked_row(flags: Int, north: F64, north_beyond: F64) -> Text {
+  flags_at(100, List.filled(flags / 2, north) + List.filled(flags / 2, north_beyond))
+}
+
+test "a crack that slipped across the runway is listed in each row" with scenarios {
+  with_tool(() => {
+    after = cracked_row(8, 50.0, 51.8)
+      + cracked_row(8, 110.0, 111.8)
+      + "1,60,25\n2,60,135\n3,560,26.8\n4,560,136.8\n"
+    stdout = """
+      Overall movement
+        Drift     112.21 m toward 063.0 degrees (north-east)
+        Rotation  0.260 degrees counterclockwise
+
+      Local stretching
+        Along the rows  +0.00%, the median of 14 lengths
+        Elsewhere       +0.00%, the median of 12 lengths
+
+      Markers
+        Before  4 poles, 16 flags
+        After   4 poles, 16 flags
+        Paired  4 poles, 16 flags
+
+      Rows
+        row 1  8 flags  running east from line 2 to line 9
+        row 2  8 flags  running east from line 10 to line 17
+
+      Ambiguous rows: none
+
+      Missing markers: none
+
+      New markers: none
+
+      Out of line: none
+
+      Unusual strain: none
+
+      Sideways slip
+        row 1 flag 4 (line 5) to row 1 flag 5 (line 6)
+          slipped 1.80 m to the left
+          from 280.00, 50.00 to 340.00, 51.80
+        row 2 flag 4 (line 13) to row 2 flag 5 (line 14)
+          slipped 1.80 m to the left
+          from 280.00, 110.00 to 340.00, 111.80
+
+      """
+    expect run_on(runway_with_corner_poles(), after) == CommandResult { exit_code: 0, stdout }
+  })
+}
+
+test "a row that slid past the other is one entry" with scenarios {
+  with_tool(() => {
+    slid = List.filled_by(8, flag => ",{102 + flag * 60}.4,110\n").join("")
+    after = flags_east(100, 50) + slid + "1,60,25\n2,62.4,135\n3,560,25\n4,562.4,135\n"
+    expect run_on(runway_with_corner_poles(), after).stdout.ends_with("""
+      Out of line: none
+
+      Unusual strain: none
+
+      Sideways slip
+        between rows 1 and 2: row 1 flag 1 (line 2) to row 1 flag 8 (line 9)
+          slipped up to 2.40 m to the right, in 8 lengths
+          from 100.00, 50.00 to 520.00, 50.00
+
+      """)
+  })
+}
+
+test "three flags that slipped out and back are still a bend" with scenarios {
+  with_tool(() => {
+    norths = List.filled_by(12, flag => if 4 <= flag < 7 { 52.0 } else { 50.0 })
+    after = flags_at(100, norths) + "1,60,57\n2,800,57\n"
+    expect run_on(long_row_with_end_poles(), after).stdout.ends_with("""
+      Out of line
+        row 1 flag 5 (line 6)  2.00 m north  at 340.00, 52.00  the row bends here
+        row 1 flag 6 (line 7)  2.00 m north  at 400.00, 52.00  the row bends here
+        row 1 flag 7 (line 8)  2.00 m north  at 460.00, 52.00  the row bends here
+
+      Unusual strain: none
+
+      Sideways slip
+        row 1 flag 4 (line 5) to row 1 flag 5 (line 6)
+          slipped 2.00 m to the left
+          from 280.00, 50.00 to 340.00, 52.00
+        row 1 flag 7 (line 8) to row 1 flag 8 (line 9)
+          slipped 2.00 m to the right
+          from 460.00, 52.00 to 520.00, 50.00
+
+      """)
+  })
+}
+
+test "a slip over --slip isn't listed unless it's over the noise and strain too" with scenarios {
+  with_tool(() => {
+    after = cracked_row(8, 50.0, 50.4)
+      + cracked_row(8, 110.0, 110.3)
+      + "1,60,25\n2,60,135\n3,560,25.4\n4,560,135.3\n"
+    expect run_on(runway_with_corner_poles(), after, "--slip 0.2").stdout.ends_with("""
+      Out of line: none
+
+      Unusual strain: none
+
+      Sideways slip
+        row 1 flag 4 (line 5) to row 1 flag 5 (line 6)
+          slipped 0.40 m to the left
+          from 280.00, 50.00 to 340.00, 50.40
+
+      """)
+  })
+}
+
+test "a runway that only turned has no slip, with the strictest options" with scenarios {
+  with_tool(() => {
+    after = [(900, 200), (864, 152)]
+        .flat_map(((east, north)) => {
+          List.filled_by(8, flag => ",{east - flag * 48},{north + flag * 36}\n")
+        })
+        .join("")
+      + "1,947,196\n2,881,108\n3,547,496\n4,481,408\n"
+    expect run_on(runway_with_corner_poles(), after, "--strain 0 --noise 0.01 --slip 0.001").stdout
+      .ends_with("""
+        Out of line: none
+
+        Unusual strain: none
+
+        Sideways slip: none
+
+        """)
+  })
+}
+
+// Row 2's flags are listed between row 1's, so the lengths between them are out of order.
+test "an entry between rows has its largest slip, and the lower row's end flags" with scenarios {
+  with_tool(() => {
+    poles = "1,-40,-25\n2,280,-25\n"
+    before = ",0,0\n,0,70\n,180,70\n,120,70\n,60,70\n,240,70\n,120,0\n,60,0\n,180,0\n,240,0\n"
+    after = before
+      .replace("\n,60,70", "\n,59.2,70")
+      .replace(",120,70", ",119.1,70")
+      .replace(",180,70", ",179.3,70")
+    expect run_on(before + poles, after + poles).stdout.ends_with("""
+      Sideways slip
+        between rows 1 and 2: row 1 flag 2 (line 9) to row 1 flag 4 (line 10)
+          slipped up to 0.90 m to the left, in 3 lengths
+          from 60.00, 0.00 to 180.00, 0.00
+
+      """)
   })
 }

@@ -8,6 +8,7 @@ import ./seams { Seam }
 import ./sliding { Fit }
 import ./strain { Link, Stretch }
 import ./survey { Marker }
+import ./zones { Crossing, Zone }
 
 pub fn text(compared: Comparison) -> Text {
   [
@@ -24,6 +25,7 @@ pub fn text(compared: Comparison) -> Text {
       "Unusual strain",
       compared.stretches.flat_map(stretch => stretch_lines(compared, stretch)),
     ),
+    section("Sideways slip", compared.zones.flat_map(zone => zone_lines(compared, zone))),
   ]
     .filter(block => not block.is_empty())
     .join("\n")
@@ -179,9 +181,44 @@ fn stretch_lines(compared: Comparison, stretch: Stretch) -> List<List<Text>> {
     amount += ", most just after {name(compared, worst.ends.first)} ({signed(worst.percent(), 2)}%)"
   }
 
+  entry_lines(compared, first, last, amount)
+}
+
+fn zone_lines(compared: Comparison, zone: Zone) -> List<List<Text>> {
+  slips = zone.links.map(i => compared.slips[i] else panic("it's an unusual slip"))
+  most = slips.max_by(slip => slip.meters.abs()) else panic("a zone has a length")
+  amount =
+    "{fixed(most.meters.abs(), 2)} m to the {if most.is_to_left() { "left" } else { "right" }}"
+  links = zone.links.map(i => compared.links[i])
+  if links is [only] {
+    return entry_lines(compared, only.ends.first, only.ends.second, "slipped {amount}")
+  }
+
+  crossings = links
+    .map(link => Crossing.of(link, compared.layout) else panic("it joins two rows"))
+    .sorted_by(crossing => crossing.low.position)
+  (first, last) = (crossings[0], crossings[crossings.size - 1])
+  flags = compared.layout.rows[first.low.row].flags
+  entry_lines(
+    compared,
+    flags[first.low.position],
+    flags[last.low.position],
+    "slipped up to {amount}, in {links.size} lengths",
+    "between rows {first.low.row + 1} and {first.high.row + 1}: ",
+  )
+}
+
+// Words a place to inspect, which runs from one marker to another.
+fn entry_lines(
+  compared: Comparison,
+  first: Size,
+  last: Size,
+  amount: Str,
+  prefix: Str = "",
+) -> List<List<Text>> {
   (from, to) = (compared.pairing.track(first).to, compared.pairing.track(last).to)
   [
-    ["{name(compared, first)} to {name(compared, last)}"],
+    ["{prefix}{name(compared, first)} to {name(compared, last)}"],
     ["  {amount}"],
     ["  from {position_text(from)} to {position_text(to)}"],
   ]

@@ -1,5 +1,6 @@
 import ./geometry { Point }
 import ./limits { Limits }
+import ./lists
 import ./report
 import ./runways { drifted, jittered, nudged, runway }
 
@@ -103,6 +104,21 @@ test "the report and the tables give every finding, and none that rests on a gue
     verb = if links[0].after > links[0].before { "stretched" } else { "squeezed" }
     expect strained[i][1].starts_with(verb)
     expect every j in 1..links.size { links[j].ends.first == links[j - 1].ends.second }
+  }
+
+  slipped = section(text, "Sideways slip").chunks(3).list()
+  expect slipped.size == compared.zones.size
+  expect compared.zones.flat_map(zone => zone.links).sorted()
+    == lists.indexes_where(measured, cells => cells[9] == "yes")
+  for i, zone in compared.zones {
+    way = if measured[zone.links[0]][8].starts_with("-") { "right" } else { "left" }
+    if zone.links is [only] {
+      expect slipped[i][0].contains("(line {measured[only][0]}) to ")
+      expect slipped[i][0].ends_with("(line {measured[only][1]})")
+      expect slipped[i][1].ends_with(way)
+    } else {
+      expect slipped[i][1].ends_with("{way}, in {zone.links.size} lengths")
+    }
   }
 
   doubts = section(text, "Ambiguous rows")
