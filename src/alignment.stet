@@ -1,5 +1,6 @@
 // Finds flags that have moved out of line with the rest of their row.
 import vectors { vec2 }
+import ./cracks
 import ./drift { Drift }
 import ./geometry { Vector, distance }
 import ./layout { Row }
@@ -31,7 +32,10 @@ pub fn strays(row: Row, pairing: Pairing, drift: Drift, limits: Limits) -> List<
   along = without_trend(stations, forward)
   across = without_trend(stations, tracks.map(track => direction.cross(drift.leftover(track))))
 
+  sound = cracks.sound_flags(tracks, limit)
   jumps = List.filled_by(flags.size, i => {
+    if sound.has(i) { return vec2(0.0, 0.0) }
+
     // A steady stretch can make a replanted flag's neighbors stand out, and taking the trend away
     // can do the same to the edge of a stretched zone. A real jump shows either way.
     jump_along = smaller(jump_between(along, i), jump_between(forward, i))

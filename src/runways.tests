@@ -59,6 +59,11 @@ pub fn nudged(markers: [Marker], first: Int, end: Int, east: F64, north: F64) ->
   markers[..first] + drifted(markers[first..end], east, north, 0.0) + markers[end..]
 }
 
+// Moves everything that's past `edge` meters east, by so many meters north.
+pub fn cracked(markers: [Marker], edge: F64, north: F64) -> List<Marker> {
+  moved(markers, at => if at.x > edge { at + vec2(0.0, north) } else { at })
+}
+
 pub fn without(markers: [Marker], lines: [Int]) -> List<Marker> {
   markers.filter(marker => not lines.has(marker.line))
 }

@@ -1,6 +1,6 @@
 import vectors { vec2 }
 import ./comparison { Comparison }
-import ./runways { add_marker, drifted, jittered, moved, nudged, runway, without }
+import ./runways { add_marker, cracked, drifted, jittered, moved, nudged, runway, without }
 import ./survey { Marker }
 
 fn compared_after_drift(
@@ -22,11 +22,6 @@ fn slips_in(before: [Marker], after: [Marker]) -> List<(Size, Size, Bool)> {
   }
 
   found
-}
-
-// Everything past `edge` meters east moves north by so many meters.
-fn cracked(markers: [Marker], edge: F64, north: F64) -> List<Marker> {
-  moved(markers, at => if at.x > edge { at + vec2(0.0, north) } else { at })
 }
 
 test "a crack that slipped is found wherever it crosses the runway's inner steps" {
