@@ -6,7 +6,7 @@ import ./geometry { Vector, distance }
 import ./layout { Row }
 import ./limits { Limits }
 import ./lists { indexes_where, median }
-import ./pairing { Pairing }
+import ./pairing { Pairing, Track }
 
 // A marker that moved by `offset` more than it should have. It's taken to be replanted if its
 // neighbors didn't move with it. Otherwise the row itself is bent or broken there.
@@ -22,15 +22,11 @@ pub fn strays(row: Row, pairing: Pairing, drift: Drift, limits: Limits) -> List<
   if flags.size < 3 { return [] }  // Two flags are always in line.
 
   tracks = pairing.tracks(flags)
-  var stations: List<F64> = [0.0]
-  for i in 1..tracks.size {
-    stations.push(stations[i - 1] + distance(tracks[i - 1].from, tracks[i].from))
-  }
-
+  stations = stations_of(tracks)
   direction = row.direction.rotate(drift.turn)
   forward = tracks.map(track => direction.dot(drift.leftover(track)))
   along = without_trend(stations, forward)
-  across = without_trend(stations, tracks.map(track => direction.cross(drift.leftover(track))))
+  across = off_line(tracks, direction, drift)
 
   sound = cracks.sound_flags(tracks, limit)
   jumps = List.filled_by(flags.size, i => {
@@ -51,15 +47,39 @@ pub fn strays(row: Row, pairing: Pairing, drift: Drift, limits: Limits) -> List<
     if jumps[i].length() > limit and not is_beyond_crack(i, steady, stations, forward, limits) {
       found.push(Stray { marker, offset: jumps[i].rotate(direction), is_replanted: true })
     } else if across[i].abs() > limit {
-      found.push(Stray {
-        marker,
-        offset: direction.perpendicular() * across[i],
-        is_replanted: false,
-      })
+      found.push(bend(marker, direction, across[i]))
     }
   }
 
   found
+}
+
+// Judges three or more paired flags for bends, as if they were a row. Some may be replanted.
+pub fn bends(piece: [Size], pairing: Pairing, drift: Drift, limits: Limits) -> List<Stray> {
+  tracks = pairing.tracks(piece)
+  direction = (tracks[tracks.size - 1].from - tracks[0].from).normalize_or_zero().rotate(drift.turn)
+  across = off_line(tracks, direction, drift)
+  indexes_where(across, meters => meters.abs() > geometry.meters(limits.offset.units))
+    .map(i => bend(piece[i], direction, across[i]))
+}
+
+fn bend(marker: Size, direction: Vector, meters_left: F64) -> Stray {
+  Stray { marker, offset: direction.perpendicular() * meters_left, is_replanted: false }
+}
+
+// Returns how far along the row each flag stood.
+fn stations_of(tracks: [Track]) -> List<F64> {
+  var stations: List<F64> = [0.0]
+  for i in 1..tracks.size {
+    stations.push(stations[i - 1] + distance(tracks[i - 1].from, tracks[i].from))
+  }
+
+  stations
+}
+
+// Returns how far each flag moved to the left of the line that most of them follow.
+fn off_line(tracks: [Track], direction: Vector, drift: Drift) -> List<F64> {
+  without_trend(stations_of(tracks), tracks.map(track => direction.cross(drift.leftover(track))))
 }
 
 // Lengths step over a replanted flag, but at a row's end there's nothing to step to. So a flag

@@ -1,6 +1,6 @@
 import ./comparison
 import ./limits { Limits }
-import ./runways { add_marker, drifted, jittered, moved, nudged, runway }
+import ./runways { add_marker, cracked, drifted, jittered, moved, nudged, runway }
 import ./survey { Marker }
 
 // Returns each stray marker, and whether it's taken to be replanted.
@@ -101,4 +101,37 @@ test "no flag is called replanted if the ice only turned its row and bent it smo
 
   listed = if is_backward { before.reversed() } else { before }
   expect strays_in(listed, after).all(((_, is_replanted)) => not is_replanted)
+}
+
+test "cracks that slipped one way put no flag out of line, with three or more in each piece" {
+  before = runway()
+  north = each(-5.0, 1.8, 9.0)
+  edge = F64(each(3..=9)) * 50.0 - 25.0
+  once = cracked(before, edge, north)
+  expect strays_in(before, once).is_empty()
+  if edge < 300.0 {
+    expect strays_in(before, cracked(once, 425.0, north / 2.0)).is_empty()
+  }
+}
+
+// Marker 23 tops a smooth hump, whose lengths don't slip. A flag in each row is replanted too.
+test "a piece's own bend is measured from that piece's line, and listed in order" {
+  before = runway(flags: 20)
+  var after = nudged(cracked(before, 475.0, 5.0), 16, 17, 0.0, 6.0)
+  for flag, north in [0, 0, 700, 1100, 700] { after[flag + 20].at.north += north }
+  after = nudged(nudged(after, 36, 37, 0.0, 6.0), 40, 41, -900.0, 0.0)
+  expect strays_in(before, after, Limits { slip: 1.5 })
+    == [(16, true), (23, false), (36, true), (40, true)]
+  strays = comparison.compare(before, after, Limits { slip: 1.5 }).strays
+  expect distance(strays[1].offset, vec2(0.0, 1.1)) < 0.01
+}
+
+test "bends are judged in the whole row if its slips go both ways, or leave a short piece" {
+  before = runway(rows: 1)
+  (edge, north) = each((425.0, -3.0), (375.0, 3.0))
+  after = cracked(cracked(before, 275.0, 5.0), edge, north)
+
+  // With so wide a limit there's no unusual slip, so there are no pieces either.
+  whole = strays_in(before, after, Limits { slip: 100 })
+  expect strays_in(before, after) == whole and whole.any(((_, is_replanted)) => not is_replanted)
 }

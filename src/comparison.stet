@@ -3,7 +3,7 @@ import ./alignment { Stray }
 import ./coverage { Overhang }
 import ./drift { Drift }
 import ./forecast { Forecast, Target }
-import ./layout { Layout }
+import ./layout { Layout, Row }
 import ./limits { Limits }
 import ./matching
 import ./mixups { Exchange }
@@ -149,6 +149,7 @@ pub fn compare(before: [Marker], after: [Marker], limits: Limits = Limits {}) ->
   compared.stretches = strain.unusual_stretches(compared.links, limits)
   compared.slips = slip.measure(compared.links, pairing, limits)
   compared.zones = zones.find(compared.links, compared.slips, layout)
+  compared.strays = compared.strays_by_piece(forecast.drift)
   prove every motion: Motion {
     if compared.is_carried_by(motion) { compared.stretches.is_empty() }
   } by {
@@ -232,6 +233,45 @@ fn Comparison.stray_flags(self) -> List<Stray> {
   @layout.rows
     .filter(row => not @is_in_ambiguous_row(row.flags[0]))
     .flat_map(row => alignment.strays(row, @pairing, @drift, @limits))
+}
+
+// A crack puts a row's pieces out of line with one another, and that's already listed as slip. So
+// this returns the strays with such rows' bends judged again, in each piece.
+fn Comparison.strays_by_piece(self, drift: Drift) -> List<Stray> {
+  replanted = Set.of(@strays.filter(stray => stray.is_replanted).map(stray => stray.marker))
+  var found = @strays
+  for number, cuts in @zones.flat_map(zone => zone.links).group_by(i => @links[i].ends.row) {
+    row = @layout.rows[number else continue]
+    pieces = @pieces_of(row, cuts) else continue
+    found.retain(stray => stray.is_replanted or @layout.places[stray.marker]?.row != number)
+    found += pieces
+      .flat_map(piece => alignment.bends(piece, @pairing, drift, @limits))
+      .filter(bend => not replanted.has(bend.marker))
+  }
+
+  // The poles, which have no place in a row, stay last.
+  found.sorted_by(stray => {
+    place = @layout.places[stray.marker] else return (@layout.rows.size, 0)
+    (place.row, place.position)
+  })
+}
+
+// Cuts a row's paired flags at `cuts`, which are the indexes of its links that slipped. Returns
+// none unless they all slipped one way, and each piece could be a row.
+fn Comparison.pieces_of(self, row: Row, cuts: [Size]) -> List<List<Size>>? {
+  if Set.of(cuts.map(i => @slips[i]?.is_to_left())).size > 1 { return none }
+  var pieces = List<List<Size>>()
+  var rest = row.flags.filter(flag => @pairing.partners[flag] is not none)
+  for i in cuts {
+    ends = @links[i].ends
+    (some(first), some(second)) = (rest.find(ends.first), rest.find(ends.second))
+      else panic("a row's links are in order along it")
+    pieces.push(copy rest[..first + 1])
+    rest.remove_range(0, second)
+  }
+
+  pieces.push(rest)
+  if pieces.all(piece => piece.size >= layout.min_row_size) { pieces } else { none }
 }
 
 fn Comparison.stray_poles(self, steady: [Size]) -> List<Stray> {

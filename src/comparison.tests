@@ -1,6 +1,6 @@
 import random
 import vectors { vec2 }
-import ./runways { add_marker, drifted, jittered, moved, nudged, runway, without }
+import ./runways { add_marker, cracked, drifted, jittered, moved, nudged, runway, without }
 
 fn shuffled(markers: [Marker], seed: Int) -> List<Marker> {
   var rng = random.new(seed), order = copy markers
@@ -355,4 +355,12 @@ test "three flags that could be slid together make their row ambiguous, even acr
   planted = jittered(runway(rows: 1, flags: 20), 0.1, 1)
   after = nudged(nudged(planted, 4, 5, 14.0, 0.0), 5, 9, 20.0, 0.0)
   expect ambiguous_rows(compare(without(planted, [7]), without(after, [7]))) == [true]
+}
+
+test "a replanted flag counts in its piece, unless the length that slipped steps over it" {
+  before = runway(rows: 1, flags: 9)
+  after = nudged(nudged(cracked(before, 225.0, 5.0), 1, 2, 0.0, -9.0), 4, 5, 0.0, -9.0)
+  compared = compare(before, without(after, [7]))
+  cuts = compared.zones.flat_map(zone => zone.links)
+  expect compared.pieces_of(compared.layout.rows[0], cuts) == [[0, 1, 2, 3], [5, 6, 8]]
 }

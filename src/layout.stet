@@ -22,7 +22,7 @@ pub data Layout {
   places: List<Place?>,  // none for a pole, or for a flag that's in no row
 }
 
-const min_row_size = 3
+pub const min_row_size = 3
 
 // A row may start toward any of this many of a flag's nearest neighbors. The nearest alone won't
 // do, since it's often across the runway.

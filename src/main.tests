@@ -635,3 +635,52 @@ test "an entry between rows has its largest slip, and the lower row's end flags"
       """)
   })
 }
+
+test "a crack that slipped 5 m puts no flag out of line" with scenarios {
+  with_tool(() => {
+    before = flags_at(0, [0.0; 12])
+      + flags_at(0, [60.0; 12])
+      + "1,-40,-25\n2,-40,85\n3,700,-25\n4,700,85\n"
+    after = cracked_row(12, 50.0, 45.0)
+      + cracked_row(12, 110.0, 105.0)
+      + "1,60,25\n2,60,135\n3,800,20\n4,800,130\n"
+    stdout = """
+      Overall movement
+        Drift     110.71 m toward 064.6 degrees (north-east)
+        Rotation  0.516 degrees clockwise
+
+      Local stretching
+        Along the rows  +0.00%, the median of 22 lengths
+        Elsewhere       +0.00%, the median of 16 lengths
+
+      Markers
+        Before  4 poles, 24 flags
+        After   4 poles, 24 flags
+        Paired  4 poles, 24 flags
+
+      Rows
+        row 1  12 flags  running east from line 2 to line 13
+        row 2  12 flags  running east from line 14 to line 25
+
+      Ambiguous rows: none
+
+      Missing markers: none
+
+      New markers: none
+
+      Out of line: none
+
+      Unusual strain: none
+
+      Sideways slip
+        row 1 flag 6 (line 7) to row 1 flag 7 (line 8)
+          slipped 5.00 m to the right
+          from 400.00, 50.00 to 460.00, 45.00
+        row 2 flag 6 (line 19) to row 2 flag 7 (line 20)
+          slipped 5.00 m to the right
+          from 400.00, 110.00 to 460.00, 105.00
+
+      """
+    expect run_on(before, after) == CommandResult { exit_code: 0, stdout }
+  })
+}
