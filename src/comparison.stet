@@ -67,6 +67,13 @@ pub fn compare(before: [Marker], after: [Marker], limits: Limits = Limits {}) ->
         == result.links.filter(link => link.is_unusual(limits))
   }
 
+  // The zones hold every length that slipped by more than the caller's limits, and no other.
+  claim if succeeds {
+    every i: Size {
+      zones.is_listed(i, result.zones) == slip.has_slipped(result.links, i, result.pairing, limits)
+    }
+  }
+
   // Each length is right, and is between two paired markers whose movement is the ice's.
   claim if succeeds {
     every link in result.links {
@@ -190,7 +197,11 @@ spec fn Comparison.is_trusted(self, marker: Size) -> Bool {
   @pairing.partners.get(marker) is some(some(_))
     and not (@layout.places.get(marker) is some(some(place))
       and @ambiguities.get(place.row) is some(some(_)))
-    and every stray in @strays { stray.marker != marker or not stray.is_replanted }
+    and not is_replanted(marker, @strays)
+}
+
+spec fn is_replanted(marker: Size, strays: [Stray]) -> Bool {
+  any stray in strays { stray.marker == marker and stray.is_replanted }
 }
 
 spec fn Comparison.has_rows_measured(self, links: [Link]) -> Bool {
@@ -238,6 +249,10 @@ fn Comparison.stray_flags(self) -> List<Stray> {
 // A crack puts a row's pieces out of line with one another, and that's already listed as slip. So
 // this returns the strays with such rows' bends judged again, in each piece.
 fn Comparison.strays_by_piece(self, drift: Drift) -> List<Stray> {
+  claim every marker: Size {
+    is_replanted(marker, result) == is_replanted(marker, @strays)
+  }
+
   replanted = Set.of(@strays.filter(stray => stray.is_replanted).map(stray => stray.marker))
   var found = @strays
   for number, cuts in @zones.flat_map(zone => zone.links).group_by(i => @links[i].ends.row) {

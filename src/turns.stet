@@ -1,7 +1,7 @@
 // Compares how two lengths turned between the surveys. It works in whole numbers, so an offset
 // that's exactly on a limit isn't over it, whichever way the runway lies on the grid.
 import big { Integer }
-import ./geometry { Length, Point }
+import ./geometry { Length, Point, squared_distance }
 import ./limits { Limits }
 import ./pairing { Pairing }
 import ./strain { Link }
@@ -11,6 +11,8 @@ import ./strain { Link }
 pub data Turn { cos: i128, sin: i128, before_squared: i128, after_squared: i128, before: Length }
 
 pub fn Turn.of(link: Link, pairing: Pairing) -> Turn {
+  claim result.exact() == exact_turn(link, pairing)
+
   (first, second) = (link.ends.first, link.ends.second)
   (x, y) = step(pairing.before[first].at, pairing.before[second].at)
   (x2, y2) = step(pairing.later(first).at, pairing.later(second).at)
@@ -26,7 +28,11 @@ pub fn Turn.of(link: Link, pairing: Pairing) -> Turn {
 fn step(from: Point, to: Point) -> (i128, i128) { (to.east - from.east, to.north - from.north) }
 
 // Returns 1 if the offset from the reference is to the left, -1 if it's to the right, or else 0.
-pub fn Turn.way_from(self, reference: Turn) -> Int { @scaled_offset(reference).sign() }
+pub fn Turn.way_from(self, reference: Turn) -> Int {
+  claim result == exact_offset(@exact(), reference.exact()).sign()
+
+  @scaled_offset(reference).sign()
+}
 
 // Returns the later length times the sine of the angle between the two turns, in meters.
 pub fn Turn.offset_from(self, reference: Turn) -> F64 {
@@ -35,6 +41,8 @@ pub fn Turn.offset_from(self, reference: Turn) -> F64 {
 
 // Whether the offset's size is over `slip`, and also over noise * (1 + L / R) + strain * L.
 pub fn Turn.is_far_from(self, reference: Turn, limits: Limits) -> Bool {
+  claim result == is_over_limits(@exact(), reference.exact(), limits)
+
   (offset, scale) = (@scaled_offset(reference), @squared_scale(reference))
 
   // The second limit is a fraction, whose denominator is R million.
@@ -46,17 +54,73 @@ pub fn Turn.is_far_from(self, reference: Turn, limits: Limits) -> Bool {
 
 // The offset is `scaled_offset` over the square root of `squared_scale`.
 fn Turn.scaled_offset(self, reference: Turn) -> Integer {
+  claim result.value() == exact_offset(@exact(), reference.exact())
+
   product(@sin, reference.cos).sub(product(@cos, reference.sin))
 }
 
 fn Turn.squared_scale(self, reference: Turn) -> Integer {
+  claim result.value() == exact_scale(@exact(), reference.exact())
+
   product(reference.before_squared, reference.after_squared).mul(Integer.from_i128(@before_squared))
 }
 
 fn is_over(scaled: Integer, squared_scale: Integer, limit: Integer) -> Bool {
+  claim result == exceeds(scaled.value(), squared_scale.value(), limit.value())
+
   scaled.mul(scaled).compare(limit.mul(limit).mul(squared_scale)) > 0
 }
 
 fn product(a: i128, b: i128) -> Integer { Integer.from_i128(a).mul(Integer.from_i128(b)) }
 
 fn float(number: Integer) -> F64 { number.to_float() else panic("the markers are on the grid") }
+
+// A Turn for the claims, whose numbers have no limit.
+pub spec data ExactTurn { cos: Int, sin: Int, before_squared: Int, after_squared: Int, before: Int }
+
+pub spec fn Turn.exact(self) -> ExactTurn {
+  ExactTurn {
+    cos: @cos,
+    sin: @sin,
+    before_squared: @before_squared,
+    after_squared: @after_squared,
+    before: @before,
+  }
+}
+
+pub spec fn exact_turn(link: Link, pairing: Pairing) -> ExactTurn {
+  (first, second) = (link.ends.first, link.ends.second)
+  (some(some(first_later)), some(some(second_later))) = (
+    pairing.partners.get(first),
+    pairing.partners.get(second),
+  ) else return ExactTurn { cos: 0, sin: 0, before_squared: 0, after_squared: 0, before: 0 }
+  (a, b) = (pairing.before[first].at, pairing.before[second].at)
+  (a2, b2) = (pairing.after[first_later].at, pairing.after[second_later].at)
+  ExactTurn {
+    cos: (b.east - a.east) * (b2.east - a2.east) + (b.north - a.north) * (b2.north - a2.north),
+    sin: (b.east - a.east) * (b2.north - a2.north) - (b.north - a.north) * (b2.east - a2.east),
+    before_squared: squared_distance(a, b),
+    after_squared: squared_distance(a2, b2),
+    before: link.before,
+  }
+}
+
+// The sine of the turn of `a` minus that of `b`, times all four lengths. So it's the offset of `a`
+// from `b`, times the three lengths whose squares are in `exact_scale`.
+pub spec fn exact_offset(a: ExactTurn, b: ExactTurn) -> Int { a.sin * b.cos - a.cos * b.sin }
+
+pub spec fn exact_scale(a: ExactTurn, b: ExactTurn) -> Int {
+  b.before_squared * b.after_squared * a.before_squared
+}
+
+// Whether the size of `scaled`, divided by the square root of `squared_scale`, is over `limit`.
+pub spec fn exceeds(scaled: Int, squared_scale: Int, limit: Int) -> Bool {
+  scaled * scaled > limit * limit * squared_scale
+}
+
+// The strain is in parts per million, so both sides of the second test are multiplied by R million.
+pub spec fn is_over_limits(a: ExactTurn, b: ExactTurn, limits: Limits) -> Bool {
+  (offset, scale, l, r) = (exact_offset(a, b), exact_scale(a, b), a.before, b.before)
+  allowed = limits.noise.units * ((r + l) * 1_000_000) + limits.strain.units * l * r
+  exceeds(offset, scale, limits.slip.units) and exceeds(offset * (r * 1_000_000), scale, allowed)
+}

@@ -11,10 +11,29 @@ pub data Zone { links: List<Size> }
 
 // `slips` has one for each link. The zones come in the order of their earliest links.
 pub fn find(links: [Link], slips: [Slip?], layout: Layout) -> List<Zone> {
+  claim every i: Size {
+    is_listed(i, result) == (i < slips.size and slip.is_unusual(slips[i]))
+  }
+
+  claim every zone in result { not zone.links.is_empty() }
+
   leaders = leaders_of(links, slips, layout)
-  indexes_where(slips, slip => slip is some(found) and found.is_unusual)
-    .group_by(i => leaders[i])
-    .map((_, members) => Zone { links: members })
+  unusual = indexes_where(slips, slip => slip is some(found) and found.is_unusual)
+  prove every i: Size {
+    unusual.has(i) == (i < slips.size and slip.is_unusual(slips[i]))
+  }
+
+  groups = unusual.group_by(i => leaders[i])
+  prove every _, members in groups {
+    every i in members { unusual.has(i) }
+  }
+
+  prove every i in unusual { groups.get(leaders[i]) is some(members) and members.has(i) }
+  groups.values().map(members => Zone { links: members })
+}
+
+pub spec fn is_listed(link: Size, zones: [Zone]) -> Bool {
+  any zone in zones { zone.links.has(link) }
 }
 
 // Gives each link the index of the one that starts its zone.
