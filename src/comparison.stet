@@ -124,6 +124,13 @@ pub fn compare(before: [Marker], after: [Marker], limits: Limits = Limits {}) ->
     }
   }
 
+  // Nor is there any slip.
+  claim if succeeds {
+    every motion: Motion {
+      if result.is_carried_by(motion) { result.zones.is_empty() }
+    }
+  }
+
   var pairing = Pairing.of_poles(before, after)
   poles = steady_poles(pairing)
   layout = Layout.of(before)
@@ -163,7 +170,30 @@ pub fn compare(before: [Marker], after: [Marker], limits: Limits = Limits {}) ->
     has_no_stretches(compared, motion)
   }
 
+  prove every motion: Motion {
+    if compared.is_carried_by(motion) { compared.zones.is_empty() }
+  } by {
+    has_no_zones(compared, motion)
+  }
+
   compared
+}
+
+proof fn has_no_zones(compared: Comparison, motion: Motion) {
+  require compared.is_carried_by(motion)
+  require every link in compared.links { link.is_measured_in(compared.pairing) }
+  require every zone in compared.zones { not zone.links.is_empty() }
+  require every i: Size {
+    zones.is_listed(i, compared.zones)
+      == slip.has_slipped(compared.links, i, compared.pairing, compared.limits)
+  }
+
+  claim compared.zones.is_empty()
+
+  if compared.zones.first() is some(zone) {
+    slip.has_not_slipped(motion, compared.links, zone.links[0], compared.pairing, compared.limits)
+    prove zones.is_listed(zone.links[0], compared.zones)
+  }
 }
 
 proof fn has_no_stretches(compared: Comparison, motion: Motion) {
@@ -214,13 +244,7 @@ spec fn Comparison.has_rows_measured(self, links: [Link]) -> Bool {
   }
 }
 
-spec fn Comparison.is_carried_by(self, motion: Motion) -> Bool {
-  every earlier, partner in @pairing.partners {
-    if partner is some(later) {
-      motion.takes(@pairing.before[earlier].at, @pairing.after[later].at)
-    }
-  }
-}
+spec fn Comparison.is_carried_by(self, motion: Motion) -> Bool { motion.carries(@pairing) }
 
 pub fn Comparison.is_in_ambiguous_row(self, marker: Size) -> Bool {
   @layout.places[marker] is some(place) and @ambiguities[place.row] is not none

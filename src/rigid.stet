@@ -1,6 +1,7 @@
-// The proof that shifting and rotating two markers leaves the length between them as it was, apart
-// from rounding. None of this is run.
+// The proof that shifting and rotating two markers leaves the length between them as it was, and
+// turns any two lengths alike, apart from rounding. None of this is run.
 import ./geometry { Point, is_root, squared_distance }
+import ./pairing { Pairing }
 
 // A rotation whose cosine and sine are `cos / scale` and `sin / scale`, and then a shift by `east`
 // and `north` millimeters. Such rotations come as close as you like to any angle.
@@ -12,6 +13,13 @@ pub spec fn Motion.takes(self, from: Point, to: Point) -> Bool {
     and @cos * @cos + @sin * @sin == @scale * @scale
     and (@scale * (to.east - @east) - (@cos * from.east - @sin * from.north)).abs() <= @scale
     and (@scale * (to.north - @north) - (@sin * from.east + @cos * from.north)).abs() <= @scale
+}
+
+// Whether it takes every paired marker to its partner.
+pub spec fn Motion.carries(self, pairing: Pairing) -> Bool {
+  every earlier, partner in pairing.partners {
+    if partner is some(later) { @takes(pairing.before[earlier].at, pairing.after[later].at) }
+  }
 }
 
 pub proof fn keeps_length(
@@ -48,7 +56,105 @@ pub proof fn keeps_length(
   root_below(scale * before, scale * (after + 1) + 3 * scale)
 }
 
-spec fn square(x: Int) -> Int { x * x }
+// The step from one marker to another, as a complex number.
+pub spec data Step { x: Int, y: Int }
+
+pub spec fn step(from: Point, to: Point) -> Step {
+  Step { x: to.east - from.east, y: to.north - from.north }
+}
+
+pub spec fn Step.dot(self, other: Step) -> Int { @x * other.x + @y * other.y }
+pub spec fn Step.cross(self, other: Step) -> Int { @x * other.y - @y * other.x }
+pub spec fn Step.norm(self) -> Int { @x * @x + @y * @y }
+
+spec fn Step.times(self, other: Step) -> Step {
+  Step { x: @x * other.x - @y * other.y, y: @x * other.y + @y * other.x }
+}
+
+spec fn Step.minus(self, other: Step) -> Step { Step { x: @x - other.x, y: @y - other.y } }
+
+// How far `to` is from where the rotation takes `from`, times the scale.
+spec fn Motion.error(self, from: Step, to: Step) -> Step {
+  Step { x: @scale * to.x, y: @scale * to.y }.minus(from.times(Step { x: @cos, y: @sin }))
+}
+
+// Whether the rotation takes one step to the other, with each end a millimeter out on each axis.
+pub spec fn Motion.turns(self, from: Step, to: Step) -> Bool {
+  @scale > 0 and @error(from, to).norm() <= 8 * square(@scale)
+}
+
+pub proof fn turns_step(motion: Motion, a: Point, b: Point, a2: Point, b2: Point) {
+  require motion.takes(a, a2), motion.takes(b, b2)
+
+  claim motion.turns(step(a, b), step(a2, b2))
+
+  error = motion.error(step(a, b), step(a2, b2))
+  square_at_most(error.x, 2 * motion.scale)
+  square_at_most(error.y, 2 * motion.scale)
+}
+
+// The offset of `u` from `v` is at most 10 mm times (1 + L / R), where `l` and `r` are their
+// lengths.
+pub proof fn keeps_angle(motion: Motion, u: Step, u2: Step, v: Step, v2: Step, l: Int, r: Int) {
+  require motion.turns(u, u2), motion.turns(v, v2), is_root(l, u.norm()), is_root(r, v.norm())
+
+  spec offset = u.cross(u2) * v.dot(v2) - u.dot(u2) * v.cross(v2)
+  claim square(offset * r) <= square(10 * (r + l)) * (v.norm() * v2.norm() * u.norm())
+
+  // With no rounding, u2 / u would be v2 / v, and there'd be no gap.
+  base = v2.times(u)
+  gap = u2.times(v).minus(base)
+  small_gap(motion, u, u2, v, v2)
+  prove offset == base.cross(gap)
+  cross_at_most(base, gap)
+  norm_of_product(v2, u)
+  if r > 0 {
+    prove 16 * (u.norm() + v.norm()) <= square(10 * (r + l))
+    product_at_most(base.norm(), gap.norm(), base.norm(), square(10 * (r + l)))
+    product_at_most(square(offset), square(r), base.norm() * square(10 * (r + l)), v.norm())
+  }
+}
+
+proof fn small_gap(motion: Motion, u: Step, u2: Step, v: Step, v2: Step) {
+  require motion.turns(u, u2), motion.turns(v, v2)
+
+  spec gap = u2.times(v).minus(v2.times(u))
+  claim gap.norm() <= 16 * (u.norm() + v.norm())
+
+  // The rotation cancels, which leaves only the errors.
+  (e, f, unit) = (motion.error(u, u2), motion.error(v, v2), square(motion.scale))
+  scaled = e.times(v).minus(f.times(u))
+  prove scaled.x == motion.scale * gap.x and scaled.y == motion.scale * gap.y
+  prove scaled.norm() == unit * gap.norm()
+  difference_at_most(e.times(v), f.times(u))
+  norm_of_product(e, v)
+  norm_of_product(f, u)
+  product_at_most(e.norm(), v.norm(), 8 * unit, v.norm())
+  product_at_most(f.norm(), u.norm(), 8 * unit, u.norm())
+  prove unit * gap.norm() <= unit * (16 * (u.norm() + v.norm()))
+}
+
+proof fn norm_of_product(a: Step, b: Step) { claim a.times(b).norm() == a.norm() * b.norm() }
+
+proof fn cross_at_most(a: Step, b: Step) {
+  claim square(a.cross(b)) <= a.norm() * b.norm()
+
+  prove square(a.dot(b)) + square(a.cross(b)) == a.norm() * b.norm()
+}
+
+proof fn difference_at_most(a: Step, b: Step) {
+  claim a.minus(b).norm() <= 2 * (a.norm() + b.norm())
+
+  prove a.minus(b).norm() + norm(a.x + b.x, a.y + b.y) == 2 * (a.norm() + b.norm())
+}
+
+pub proof fn product_at_most(a: Int, b: Int, a_bound: Int, b_bound: Int) {
+  require 0 <= a <= a_bound, 0 <= b <= b_bound
+
+  claim a * b <= a_bound * b_bound
+}
+
+pub spec fn square(x: Int) -> Int { x * x }
 spec fn norm(x: Int, y: Int) -> Int { square(x) + square(y) }
 
 proof fn scaled_bounds(scale: Int, root: Int, squared: Int) {

@@ -2,6 +2,7 @@
 // Only differences between turns count, so the fitted drift plays no part.
 import ./limits { Limits }
 import ./pairing { Pairing }
+import ./rigid { Motion }
 import ./strain { Link }
 import ./turns { ExactTurn, Turn, exact_offset, exact_turn, is_over_limits }
 
@@ -131,4 +132,24 @@ spec fn is_reference(links: [Link], i: Int, other: Int) -> Bool {
 
   is_at_end = links.get(i - 1)?.ends.row != row or links.get(i + 1)?.ends.row != row
   reference.ends.row == row and 1 <= (other - i).abs() <= if is_at_end { 2 } else { 1 }
+}
+
+pub proof fn has_not_slipped(
+  motion: Motion,
+  links: [Link],
+  i: Int,
+  pairing: Pairing,
+  limits: Limits,
+) {
+  require motion.carries(pairing), every link in links { link.is_measured_in(pairing) }
+
+  claim not has_slipped(links, i, pairing, limits)
+
+  if 0 <= i < links.size {
+    prove every other in 0..links.size {
+      not is_over_limits(exact_turn(links[i], pairing), exact_turn(links[other], pairing), limits)
+    } by {
+      turns.turn_alike(motion, links[i], links[other], pairing, limits)
+    }
+  }
 }

@@ -1,9 +1,10 @@
 // Compares how two lengths turned between the surveys. It works in whole numbers, so an offset
 // that's exactly on a limit isn't over it, whichever way the runway lies on the grid.
 import big { Integer }
-import ./geometry { Length, Point, squared_distance }
+import ./geometry { Length, Point, is_root }
 import ./limits { Limits }
 import ./pairing { Pairing }
+import ./rigid { Motion, Step, square }
 import ./strain { Link }
 
 // A length's change of direction. `cos` and `sin` are those of the angle, counterclockwise, times
@@ -94,14 +95,18 @@ pub spec fn exact_turn(link: Link, pairing: Pairing) -> ExactTurn {
     pairing.partners.get(first),
     pairing.partners.get(second),
   ) else return ExactTurn { cos: 0, sin: 0, before_squared: 0, after_squared: 0, before: 0 }
-  (a, b) = (pairing.before[first].at, pairing.before[second].at)
-  (a2, b2) = (pairing.after[first_later].at, pairing.after[second_later].at)
+  was = rigid.step(pairing.before[first].at, pairing.before[second].at)
+  now = rigid.step(pairing.after[first_later].at, pairing.after[second_later].at)
+  turn_between(was, now, link.before)
+}
+
+spec fn turn_between(was: Step, now: Step, before: Int) -> ExactTurn {
   ExactTurn {
-    cos: (b.east - a.east) * (b2.east - a2.east) + (b.north - a.north) * (b2.north - a2.north),
-    sin: (b.east - a.east) * (b2.north - a2.north) - (b.north - a.north) * (b2.east - a2.east),
-    before_squared: squared_distance(a, b),
-    after_squared: squared_distance(a2, b2),
-    before: link.before,
+    cos: was.dot(now),
+    sin: was.cross(now),
+    before_squared: was.norm(),
+    after_squared: now.norm(),
+    before,
   }
 }
 
@@ -123,4 +128,74 @@ pub spec fn is_over_limits(a: ExactTurn, b: ExactTurn, limits: Limits) -> Bool {
   (offset, scale, l, r) = (exact_offset(a, b), exact_scale(a, b), a.before, b.before)
   allowed = limits.noise.units * ((r + l) * 1_000_000) + limits.strain.units * l * r
   exceeds(offset, scale, limits.slip.units) and exceeds(offset * (r * 1_000_000), scale, allowed)
+}
+
+// If both links were only shifted and rotated, no limits at all will call that slip.
+pub proof fn turn_alike(motion: Motion, a: Link, b: Link, pairing: Pairing, limits: Limits) {
+  require motion.carries(pairing), a.is_measured_in(pairing), b.is_measured_in(pairing)
+
+  spec own = exact_turn(a, pairing)
+  spec reference = exact_turn(b, pairing)
+  claim not is_over_limits(own, reference, limits)
+
+  (from, to) = (pairing.before, pairing.after)
+  if pairing.partners[a.ends.first] is some(a1)
+      and pairing.partners[a.ends.second] is some(a2)
+      and pairing.partners[b.ends.first] is some(b1)
+      and pairing.partners[b.ends.second] is some(b2) {
+    rigid.turns_step(motion, from[a.ends.first].at, from[a.ends.second].at, to[a1].at, to[a2].at)
+    rigid.turns_step(motion, from[b.ends.first].at, from[b.ends.second].at, to[b1].at, to[b2].at)
+    steps_turn_alike(
+      motion,
+      rigid.step(from[a.ends.first].at, from[a.ends.second].at),
+      rigid.step(to[a1].at, to[a2].at),
+      rigid.step(from[b.ends.first].at, from[b.ends.second].at),
+      rigid.step(to[b1].at, to[b2].at),
+      a.before,
+      b.before,
+      limits,
+    )
+  }
+}
+
+proof fn steps_turn_alike(
+  motion: Motion,
+  u: Step,
+  u2: Step,
+  v: Step,
+  v2: Step,
+  l: Int,
+  r: Int,
+  limits: Limits,
+) {
+  require motion.turns(u, u2), motion.turns(v, v2), is_root(l, u.norm()), is_root(r, v.norm())
+
+  claim not is_over_limits(turn_between(u, u2, l), turn_between(v, v2, r), limits)
+
+  offset = u.cross(u2) * v.dot(v2) - u.dot(u2) * v.cross(v2)
+  scale = v.norm() * v2.norm() * u.norm()
+  rigid.keeps_angle(motion, u, u2, v, v2, l, r)
+  within_noise(turn_between(u, u2, l), turn_between(v, v2, r), limits, offset, scale, l, r)
+}
+
+// An offset that's within the least noise is within any limits.
+proof fn within_noise(
+  a: ExactTurn,
+  b: ExactTurn,
+  limits: Limits,
+  offset: Int,
+  scale: Int,
+  l: Int,
+  r: Int,
+) {
+  require offset == exact_offset(a, b), scale == exact_scale(a, b), l == a.before, r == b.before
+  require l >= 0, r >= 0, scale >= 0
+  require square(offset * r) <= square(10 * (r + l)) * scale
+
+  claim not is_over_limits(a, b, limits)
+
+  least = 10 * (r + l) * 1_000_000
+  allowed = limits.noise.units * ((r + l) * 1_000_000) + limits.strain.units * l * r
+  rigid.product_at_most(least, least, allowed, allowed)
+  rigid.product_at_most(least * least, scale, allowed * allowed, scale)
 }
