@@ -192,7 +192,6 @@ proof fn has_no_zones(compared: Comparison, motion: Motion) {
 
   if compared.zones.first() is some(zone) {
     slip.has_not_slipped(motion, compared.links, zone.links[0], compared.pairing, compared.limits)
-    prove zones.is_listed(zone.links[0], compared.zones)
   }
 }
 

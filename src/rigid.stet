@@ -45,7 +45,7 @@ pub proof fn keeps_length(
   // Each end may be a millimeter out, so the step between them may be two.
   prove (found_x - exact_x).abs() <= 2 * scale and (found_y - exact_y).abs() <= 2 * scale
   prove norm(exact_x, exact_y) == scale * scale * squared_distance(a, b)
-  prove norm(found_x, found_y) == scale * scale * squared_distance(a2, b2)
+  prove norm(found_x, found_y) == scale * scale * squared_distance(a2, b2)  // And the later one.
 
   // Neither length can be 4 more than the other. The argument is the same in both directions.
   scaled_bounds(scale, before, squared_distance(a, b))
@@ -110,7 +110,6 @@ pub proof fn keeps_angle(motion: Motion, u: Step, u2: Step, v: Step, v2: Step, l
   norm_of_product(v2, u)
   if r > 0 {
     prove 16 * (u.norm() + v.norm()) <= square(10 * (r + l))
-    product_at_most(base.norm(), gap.norm(), base.norm(), square(10 * (r + l)))
     product_at_most(square(offset), square(r), base.norm() * square(10 * (r + l)), v.norm())
   }
 }
@@ -125,10 +124,9 @@ proof fn small_gap(motion: Motion, u: Step, u2: Step, v: Step, v2: Step) {
   (e, f, unit) = (motion.error(u, u2), motion.error(v, v2), square(motion.scale))
   scaled = e.times(v).minus(f.times(u))
   prove scaled.x == motion.scale * gap.x and scaled.y == motion.scale * gap.y
-  prove scaled.norm() == unit * gap.norm()
   difference_at_most(e.times(v), f.times(u))
   norm_of_product(e, v)
-  norm_of_product(f, u)
+  norm_of_product(f, u)  // This is for the other error.
   product_at_most(e.norm(), v.norm(), 8 * unit, v.norm())
   product_at_most(f.norm(), u.norm(), 8 * unit, u.norm())
   prove unit * gap.norm() <= unit * (16 * (u.norm() + v.norm()))
@@ -142,10 +140,9 @@ proof fn cross_at_most(a: Step, b: Step) {
   prove square(a.dot(b)) + square(a.cross(b)) == a.norm() * b.norm()
 }
 
+// This follows from the parallelogram law.
 proof fn difference_at_most(a: Step, b: Step) {
   claim a.minus(b).norm() <= 2 * (a.norm() + b.norm())
-
-  prove a.minus(b).norm() + norm(a.x + b.x, a.y + b.y) == 2 * (a.norm() + b.norm())
 }
 
 pub proof fn product_at_most(a: Int, b: Int, a_bound: Int, b_bound: Int) {

@@ -196,6 +196,5 @@ proof fn within_noise(
 
   least = 10 * (r + l) * 1_000_000
   allowed = limits.noise.units * ((r + l) * 1_000_000) + limits.strain.units * l * r
-  rigid.product_at_most(least, least, allowed, allowed)
   rigid.product_at_most(least * least, scale, allowed * allowed, scale)
 }

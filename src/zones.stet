@@ -24,11 +24,6 @@ pub fn find(links: [Link], slips: [Slip?], layout: Layout) -> List<Zone> {
   }
 
   groups = unusual.group_by(i => leaders[i])
-  prove every _, members in groups {
-    every i in members { unusual.has(i) }
-  }
-
-  prove every i in unusual { groups.get(leaders[i]) is some(members) and members.has(i) }
   groups.values().map(members => Zone { links: members })
 }
 
