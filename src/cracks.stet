@@ -10,29 +10,32 @@ const max_skipped = 2
 // A flag can follow any two of a block's nearest three, in case one is a little out of place.
 const guide_count = 3
 
-// `tracks` are a row's paired flags, in order. If there's a crack with three or more flags that
-// moved together on each side, this returns the indexes of all the flags that moved with a block.
-// `limit` is how many meters a flag may be out.
+// `tracks` are a row's paired flags, in order. A block is three or more that moved together, to
+// within `limit` meters. Returns the indexes of the flags in the blocks on both sides of each
+// crack.
 pub fn sound_flags(tracks: [Track], limit: F64) -> Set<Size> {
   // A block steps over a crack that's within the limit, so there's a closer look too.
-  Set.of([limit, limit / 2.0].flat_map(tolerance => flags_in_blocks(tracks, tolerance)))
+  Set.of([limit, limit / 2.0].flat_map(tolerance => flags_beside_cracks(tracks, tolerance)))
 }
 
-fn flags_in_blocks(tracks: [Track], limit: F64) -> List<Size> {
+fn flags_beside_cracks(tracks: [Track], limit: F64) -> List<Size> {
   var blocks = List<List<Size>>(), start: Size = 0
   while next_block(tracks, start, limit) is some(block) {
     start = block[block.size - 1] + 1
     blocks.push(block)
   }
 
-  // If either block carries on to the other's edge, the row only bends there.
-  is_cracked = any i in 1..blocks.size {
+  var found = List<Size>()
+  for i in 1..blocks.size {
     (behind, ahead) = (blocks[i - 1], blocks[i])
-    not follows(tracks, behind, ahead[0], limit)
-      and not follows(tracks, ahead.reversed(), behind[behind.size - 1], limit)
+
+    // If either block carries on to the other's edge, the row only bends there.
+    is_bend = follows(tracks, behind, ahead[0], limit)
+      or follows(tracks, ahead.reversed(), behind[behind.size - 1], limit)
+    if not is_bend { found += behind + ahead }
   }
 
-  if is_cracked { blocks.join([]) } else { [] }
+  found
 }
 
 // Returns the first three flags from `start` on that moved together, and those that follow them.

@@ -106,6 +106,12 @@ test "two flags that line up with a third are still replanted, if there's no cra
   expect replanted_in(before, after) == [Size(inner), Size(outer)].sorted()
 }
 
+test "so are two such flags at a row's end, if the only crack is far from them" {
+  before = runway(rows: 1, flags: 20)
+  after = nudged(nudged(cracked(before, 775.0, 5.0), 1, 2, 0.0, 3.0), 0, 1, 0.0, 6.0)
+  expect replanted_in(before, after) == [0, 1]
+}
+
 test "a crack that cuts off only a row's last one or two flags reads as replanted flags" {
   before = runway(rows: 1)
   expect replanted_in(before, cracked(before, 525.0, 5.0)) == [11]
