@@ -46,6 +46,19 @@ for index, pair in enumerate(pairs):
 report = run()
 for line in ["Ambiguous rows: none", "Out of line: none", "Unusual strain: none", "rows  +0.10%"]:
     assert line in report, line
+assert report.endswith("Sideways slip: none\n")
+
+# A crack slips 5 m halfway along, and one row slides 2.4 m past the other.
+slipped = [(pole, x + 2.4 * (y > 30), y + 5 * (x > 49_975)) for pole, x, y in markers]
+save("after.csv", [carried(*marker) for marker in slipped])
+report = run()
+assert "Out of line: none" in report
+amounts = [line.strip() for line in report.split("Sideways slip\n")[1].splitlines()[1::3]]
+assert amounts == [
+    "slipped 5.00 m to the left",
+    "slipped 5.00 m to the left",
+    f"slipped up to 2.40 m to the right, in {FLAGS_PER_ROW} lengths",
+], amounts
 
 # There are 50 million exchanges to try here, so a new fit for each would never finish.
 poles = [(i, 50 * (i // 50), 50 * (i % 50)) for i in range(10_000)]
