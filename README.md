@@ -2,8 +2,8 @@
 
 `iceflags` compares two surveys of the markers on an ice runway. Starting from a few numbered poles,
 it fits the overall drift and rotation, pairs the look-alike flags, and measures between neighbors.
-It lists missing and new markers, flags out of line, stretches of unusual strain, rows that are too
-ambiguous to measure, and flags that the poles can't check.
+It lists missing and new markers, flags out of line, stretches of unusual strain, ice that slipped
+sideways, rows that are too ambiguous to measure, and flags that the poles can't check.
 
     stet release -o out/iceflags
     out/iceflags example/2025.csv example/2026.csv
@@ -28,8 +28,9 @@ row and its line in the earlier file, and gives positions (east, north) in the l
 | `--offset METERS` | 1 | A flag is out of line if it moved further than this against its row. |
 | `--strain PERCENT` | 0.2 | A length is unusual if it changed by more than this, plus the noise. |
 | `--noise METERS` | 0.1 | How much a length can change from survey error alone. At least 0.01. |
+| `--slip METERS` | 0.5 | A length has to slip sideways by more than this to be listed. |
 | `--show pairs` | | Prints a CSV of every marker: its status, its partner and its local movement. |
-| `--show lengths` | | Prints a CSV of every length that was measured between neighbors. |
+| `--show lengths` | | Prints a CSV of every length that was measured between neighbors, with its strain and its slip. |
 
 To settle an ambiguous row, work out on the ground which flag is which, and give one of them an
 unused pole number in both files. If a rift crosses the row, number the flag on each side of it.
@@ -64,6 +65,44 @@ its distances to most of the others changed by over 20%.
 Missing flags and those of ambiguous rows are listed too. Being listed changes no measurement and
 neither CSV table. With no such flags, the report leaves the section out.
 
+## Sideways slip
+
+A crack that slips across the runway, or one row that slides past another, barely changes any
+length. But it turns the lengths that cross it, against those around them.
+
+A measured length's *turn* is its change of direction between the surveys. It's compared with its
+*references*. For a length along a row, those are the ones just before and after it, or at an end
+the next two, or as many as there are. For any other, they're the ones along a row that share a
+marker with it. Its *offset* from each is its later length times the sine of its turn minus the
+reference's. Counterclockwise is positive, and is called left: seen from either side of a crack, the
+other side moved to the left.
+
+If all its offsets have one sign, its *slip* is the one nearest zero. Otherwise it's zero, and isn't
+listed. With no references it has none. A slip is unusual if every offset's size is over both of:
+
+- `--slip`
+- `--noise` times (1 + L/R), plus `--strain` percent of L, where L and R are the earlier lengths of
+  it and that reference
+
+The report ends with the unusual slips, in the order of `--show lengths`. Consecutive lengths
+between the same two rows that slipped the same way are one entry.
+
+    Sideways slip
+      row 1 flag 4 (line 5) to row 1 flag 5 (line 6)
+        slipped 1.80 m to the left
+        from 280.00, 50.00 to 340.00, 51.80
+      between rows 1 and 2: row 1 flag 6 (line 7) to row 1 flag 8 (line 9)
+        slipped up to 2.40 m to the right, in 3 lengths
+        from 400.00, 51.80 to 520.00, 51.80
+
+A length can be both strained and slipped. Nothing is measured to an ambiguous row or a replanted
+marker. In `--show lengths`, `slip` is signed, or blank with no references, and `slipped` says
+whether it's unusual.
+
+Where three or more flags on each side of a crack moved together, none of them is called replanted.
+If a row's unusual slips all go one way, and cut it into pieces of three or more paired flags, bends
+are judged in each piece as if it were a row.
+
 ## What's proved
 
 These hold for any two surveys that are accepted. They're about the comparison, from the markers
@@ -77,10 +116,14 @@ is only tested.
 - A flag is only paired inside the area where it was looked for. Where that area is, and that it
   reaches three quarters of a spacing, are only tested.
 - If every marker and its partner differ by the same shift and rotation, to within a millimeter on
-  each axis, there's no stretch to inspect, whatever the options. That the right flags get paired is
-  only tested.
+  each axis, there's no stretch to inspect and no slip to list, whatever the options. That the right
+  flags get paired is only tested.
 - Each length is between two paired markers, and is right to the millimeter. The stretches to
   inspect hold every length that changed by more than your limits, and no other.
+- The slips to list hold every measured length whose offsets all go one way and are over both
+  limits, and no other. This takes a row's lengths as they come in `--show lengths`. That they're in
+  order along the row is only tested, as are each slip's size and direction, and joining them into
+  entries.
 - Along a row that isn't ambiguous, each paired flag is measured to the next, stepping over those
   that are called replanted. Choosing those, and the neighbors off the rows, is only tested.
 - A row is ambiguous if three paired flags in a row each stand at most twice as far from where the
@@ -97,11 +140,12 @@ is only tested.
 ## What's only tested
 
 Refusing mixed-up surveys and never one that was only shifted and rotated, the drift, finding the
-rows and their spacing, choosing each flag's partner, flags out of line, reading the files and
-wording the output. The tests use made-up runways whose true pairs are known, with stretch, shear,
-bends, noise, cracks, rifts, gaps, bars of close flags, and lost and replanted flags. The search for
-mix-ups, the matcher and the choice of neighbors are also compared with brute force, and the report
-and the tables with the findings. It hasn't been tried on a real survey.
+rows and their spacing, choosing each flag's partner, flags out of line (also beside a crack),
+reading the files and wording the output. The tests use made-up runways whose true pairs are known,
+with stretch, shear, bends, noise, cracks, slips, rifts, gaps, bars of close flags, and lost and
+replanted flags. The search for mix-ups, the matcher, the choice of neighbors, the slips and their
+entries are also compared with brute force, and the report and the tables with the findings. It
+hasn't been tried on a real survey.
 
 ## Limits
 
@@ -110,6 +154,14 @@ and the tables with the findings. It hasn't been tried on a real survey.
 - Rows that move sideways by over half the distance between them, and flags a meter or two apart,
   can be wrongly paired.
 - Numbering the flags beside a rift that's near most of the poles may not settle the row.
+- A crack that cuts off only a row's last one or two flags can read as replanted flags.
+- Slip that's spread over several spacings can go unseen, or read as a bend.
+- If a row's first or last length slips, the other lengths at its end flag have no other reference
+  there. They can be listed too, as slipping the opposite way.
+- Replanting is judged against a whole row's line, which a crack can tilt. So in such a row, a
+  replanted flag's distance can be understated, and one that moved less than the crack did can read
+  as slip or a bend. One that lands on the line of the crack's other side can be taken for sound,
+  and its neighbor for replanted.
 - A survey must be saved as UTF-8.
 
 Across a rift of up to two spacings, with poles off both ends of the row, the tests find no flag
