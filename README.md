@@ -162,6 +162,7 @@ hasn't been tried on a real survey.
   replanted flag's distance can be understated, and one that moved less than the crack did can read
   as slip or a bend. One that lands on the line of the crack's other side can be taken for sound,
   and its neighbor for replanted.
+- Two replanted flags that happen to line up with a third can read as a crack.
 - A survey must be saved as UTF-8.
 
 Across a rift of up to two spacings, with poles off both ends of the row, the tests find no flag
