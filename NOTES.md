@@ -2,10 +2,12 @@
 
 ## Open questions about the spec
 
-1. Can a slip of zero be unusual? In a tight bend, a length's offsets can be over both limits but
-   have opposite signs, which makes its slip zero. It's taken not to have slipped, and isn't listed.
-2. How far out may a flag be, and still have "moved together" with others beside a crack? It's taken
-   to be `--offset`, and each side may also have turned or stretched evenly.
+1. May the brief leave out "Ambiguous rows" and "Beyond the poles"? Its ticket keeps only five other
+   sections, so a row that couldn't be measured, or that could hide a rift, might be sent as
+   `All clear`. That would break rules 4 and 8, which the ticket doesn't name. So the brief keeps
+   each of the two if it has entries, ahead of the five, and the verdict counts them, as in
+   `To check: 1 ambiguous, 2 beyond the poles, 1 new`. A runway with flags beyond its poles is then
+   never `All clear`. With no such entries, the brief is just as the ticket says.
 
 The owner's answers to the earlier ones are under "Settled by the owner".
 
@@ -23,6 +25,8 @@ The owner's answers to the earlier ones are under "Settled by the owner".
 9. Shifting or rotating the whole runway, by any angle, never shows as slip, whatever the options.
 10. Every measured length that slipped by more than my limits is listed, and no other.
 11. Looking for slip changes no marker's partner.
+12. Each entry in the brief is word for word the report's.
+13. The counts in the brief's verdict match the entries under it.
 
 ## Other rules that a user would notice
 
@@ -95,3 +99,7 @@ The owner's answers to the earlier ones are under "Settled by the owner".
   surveys is reported.
 - What strain is unusual is a setting. Surveys have no dates, so it's the strain between the two
   surveys, and not a yearly rate.
+- A slip of zero is never listed, even if the length's offsets are over both limits, with opposite
+  signs.
+- Flags beside a crack "moved together" if they did so to within `--offset`. Each side may also have
+  turned or stretched evenly.
