@@ -17,10 +17,10 @@ data Options {
   strain: Percent = Limits {}.strain,  // how much a length may change, on top of the noise
   noise: Noise = Limits {}.noise,  // how much a length may change from survey error alone
   slip: Offset = Limits {}.slip,  // how far a length may slip sideways
-  show: View = :report,  // the report, or a CSV of every pair or every measured length
+  show: View = :report,  // the report, a brief of it, or a CSV of all pairs or measured lengths
 }
 
-type View = report | pairs | lengths
+type View = report | brief | pairs | lengths
 
 Options is cli.Cli {
   before as "BEFORE",
@@ -58,6 +58,7 @@ fn run(options: Options) {
 
   output = match options.show {
     :report => report.text(compared)
+    :brief => report.brief(compared)
     :pairs => tables.pairs(compared)
     :lengths => tables.lengths(compared)
   }

@@ -223,7 +223,7 @@ test "a survey with east and north exchanged is refused, whatever is to be shown
   with_tool(() => {
     after =
       flags_north(50, 100) + flags_north(110, 100) + "1,25,60\n2,135,60\n3,25,560\n4,135,560\n"
-    for options in ["", "--show pairs", "--show lengths"] {
+    for options in ["", "--show brief", "--show pairs", "--show lengths"] {
       expect run_on(runway_with_corner_poles(), after, options) == mixed_up("east and north")
     }
   })
@@ -236,6 +236,8 @@ test "a survey with two poles' numbers exchanged is refused" with scenarios {
     expect run_on(before, flags + "2,60,25\n1,60,135\n3,560,25\n4,560,135\n")
       == mixed_up("poles 1 and 2")
     expect run_on(before, flags + "3,60,25\n2,60,135\n1,560,25\n4,560,135\n")
+      == mixed_up("poles 1 and 3")
+    expect run_on(before, flags + "3,60,25\n2,60,135\n1,560,25\n4,560,135\n", "--show brief")
       == mixed_up("poles 1 and 3")
   })
 }
@@ -682,5 +684,166 @@ test "a crack that slipped 5 m puts no flag out of line" with scenarios {
 
       """
     expect run_on(before, after) == CommandResult { exit_code: 0, stdout }
+  })
+}
+
+// Two rows of this many flags and a pole off each corner, with the first flag at this spot.
+fn runway_at(east: Int, north: Int, flags: Int = 8) -> Text {
+  (start, end) = (east - 40, east + flags * 60 - 20)
+  flags_at(east, List.filled(flags, F64(north)))
+    + flags_at(east, List.filled(flags, F64(north + 60)))
+    + "1,{start},{north - 25}\n2,{start},{north + 85}\n3,{end},{north - 25}\n4,{end},{north + 85}\n"
+}
+
+fn brief_on(before: Str, after: Str, options: Str = "") -> Text {
+  ran = run_on(before, after, "--show brief {options}")
+  expect ran.exit_code == 0 and ran.stderr.is_empty()
+  ran.stdout
+}
+
+test "the brief is all clear for a runway that only moved and turned" with scenarios {
+  with_tool(() => {
+    after = flags_north(1270, 1860)
+      + flags_north(1210, 1860)
+      + "1,1295,1820\n2,1185,1820\n3,1295,2320\n4,1185,2320\n"
+    expect brief_on(runway_at(1000, 2000), after) == """
+      All clear
+
+      Overall movement
+        Drift     50.00 m toward 036.9 degrees (north-east)
+        Rotation  90.000 degrees counterclockwise
+
+      """
+  })
+}
+
+test "the brief counts and lists missing and new markers" with scenarios {
+  with_tool(() => {
+    after =
+      runway_at(1100, 2000).replace(",1220,2000\n", "").replace(",1400,2060\n", "") + ",1300,2200\n"
+    expect brief_on(runway_at(1000, 2000), after) == """
+      To check: 2 missing, 1 new
+
+      Overall movement
+        Drift     100.00 m toward 090.0 degrees (east)
+        Rotation  none
+
+      Missing markers
+        row 1 flag 3 (line 4)   expected at 1220.00, 2000.00
+        row 2 flag 6 (line 15)  expected at 1400.00, 2060.00
+
+      New markers
+        flag (line 20 of the later survey)  at 1300.00, 2200.00
+
+      """
+  })
+}
+
+test "the brief lists a flag that's out of line" with scenarios {
+  with_tool(() => {
+    after = runway_at(1100, 2000).replace(",1280,2060", ",1280,2063")
+    expect brief_on(runway_at(1000, 2000), after) == """
+      To check: 1 out of line
+
+      Overall movement
+        Drift     100.00 m toward 090.0 degrees (east)
+        Rotation  none
+
+      Out of line
+        row 2 flag 4 (line 13)  3.00 m north  at 1280.00, 2063.00  probably replanted
+
+      """
+  })
+}
+
+test "the brief counts a stretch of several lengths once, and heeds --strain" with scenarios {
+  with_tool(() => {
+    var after = runway_at(1100, 2000).replace(",1340,", ",1340.6,")
+    for east in [1400, 1460, 1520, 1560] { after = after.replace(",{east},", ",{east + 1}.5,") }
+    expect brief_on(runway_at(1000, 2000), after) == """
+      To check: 2 strained
+
+      Overall movement
+        Drift     100.66 m toward 090.0 degrees (east)
+        Rotation  none
+
+      Unusual strain
+        row 1 flag 4 (line 5) to row 1 flag 6 (line 7)
+          stretched 1.50 m in 120.00 m (+1.25%), most just after row 1 flag 5 (line 6) (+1.50%)
+          from 1280.00, 2000.00 to 1401.50, 2000.00
+        row 2 flag 4 (line 13) to row 2 flag 6 (line 15)
+          stretched 1.50 m in 120.00 m (+1.25%), most just after row 2 flag 5 (line 14) (+1.50%)
+          from 1280.00, 2060.00 to 1401.50, 2060.00
+
+      """
+    expect brief_on(runway_at(1000, 2000), after, "--strain 2") == """
+      All clear
+
+      Overall movement
+        Drift     100.66 m toward 090.0 degrees (east)
+        Rotation  none
+
+      """
+  })
+}
+
+test "the brief counts a slip between two rows once" with scenarios {
+  with_tool(() => {
+    slid = List.filled_by(8, flag => ",{1102 + flag * 60}.4,2060\n").join("")
+    after =
+      flags_east(1100, 2000) + slid + "1,1060,1975\n2,1062.4,2085\n3,1560,1975\n4,1562.4,2085\n"
+    expect brief_on(runway_at(1000, 2000), after) == """
+      To check: 1 slipped
+
+      Overall movement
+        Drift     101.20 m toward 090.0 degrees (east)
+        Rotation  0.083 degrees clockwise
+
+      Sideways slip
+        between rows 1 and 2: row 1 flag 1 (line 2) to row 1 flag 8 (line 9)
+          slipped up to 2.40 m to the right, in 8 lengths
+          from 1100.00, 2000.00 to 1520.00, 2000.00
+
+      """
+  })
+}
+
+test "the brief gives several kinds of finding in the report's order" with scenarios {
+  with_tool(() => {
+    after = flags_east(1100, 2000).replace(",1220,", ",1223,")
+      + flags_at(1581, [2001.8; 4])
+      + flags_east(1100, 2060)
+      + flags_at(1581, [2061.8; 4])
+      + "1,1060,1975\n2,1060,2085\n3,1801,1976.8\n4,1801,2086.8\n,1400,2250\n"
+    expect brief_on(runway_at(1000, 2000, flags: 12), after) == """
+      To check: 1 new, 1 out of line, 2 strained, 2 slipped
+
+      Overall movement
+        Drift     100.37 m toward 089.6 degrees (east)
+        Rotation  0.170 degrees counterclockwise
+
+      New markers
+        flag (line 30 of the later survey)  at 1400.00, 2250.00
+
+      Out of line
+        row 1 flag 3 (line 4)  3.00 m east  at 1223.00, 2000.00  probably replanted
+
+      Unusual strain
+        row 1 flag 8 (line 9) to row 1 flag 9 (line 10)
+          stretched 1.03 m in 60.00 m (+1.71%)
+          from 1520.00, 2000.00 to 1581.00, 2001.80
+        row 2 flag 8 (line 21) to row 2 flag 9 (line 22)
+          stretched 1.03 m in 60.00 m (+1.71%)
+          from 1520.00, 2060.00 to 1581.00, 2061.80
+
+      Sideways slip
+        row 1 flag 8 (line 9) to row 1 flag 9 (line 10)
+          slipped 1.80 m to the left
+          from 1520.00, 2000.00 to 1581.00, 2001.80
+        row 2 flag 8 (line 21) to row 2 flag 9 (line 22)
+          slipped 1.80 m to the left
+          from 1520.00, 2060.00 to 1581.00, 2061.80
+
+      """
   })
 }

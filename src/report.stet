@@ -10,25 +10,57 @@ import ./strain { Link, Stretch }
 import ./survey { Marker }
 import ./zones { Crossing, Zone }
 
+// The kinds of thing to check, in the order of their sections. `word` is for the brief's verdict.
+table Finding | title: Str        | word: Str {
+  missing     | "Missing markers" | "missing"
+  added       | "New markers"     | "new"
+  stray       | "Out of line"     | "out of line"
+  stretch     | "Unusual strain"  | "strained"
+  zone        | "Sideways slip"   | "slipped"
+}
+
 pub fn text(compared: Comparison) -> Text {
-  [
-    section("Overall movement", movement(compared.drift)),
+  overview = [
+    movement_section(compared.drift),
     section("Local stretching", stretching_lines(compared.links)),
     section("Markers", count_lines(compared)),
     section("Rows", row_lines(compared)),
     section("Ambiguous rows", ambiguity_lines(compared)),
     section_if_any("Beyond the poles", overhang_lines(compared)),
-    section("Missing markers", missing_lines(compared)),
-    section("New markers", added_lines(compared)),
-    section("Out of line", stray_lines(compared)),
-    section(
-      "Unusual strain",
-      compared.stretches.flat_map(stretch => stretch_lines(compared, stretch)),
-    ),
-    section("Sideways slip", compared.zones.flat_map(zone => zone_lines(compared, zone))),
-  ]
-    .filter(block => not block.is_empty())
-    .join("\n")
+  ].filter(block => not block.is_empty())
+  (overview + Finding.all.map(finding => finding.section(compared))).join("\n")
+}
+
+// Cuts the report down to a verdict, the overall movement and what there is to check.
+pub fn brief(compared: Comparison) -> Text {
+  found = Finding.all.filter(finding => finding.count(compared) > 0)
+  counts = found.map(finding => "{finding.count(compared)} {finding.word}").join(", ")
+  verdict = if found.is_empty() { "All clear\n" } else { "To check: {counts}\n" }
+  sections = found.map(finding => finding.section(compared))
+  ([verdict, movement_section(compared.drift)] + sections).join("\n")
+}
+
+// Counts the entries in its section. An entry can take several lines.
+fn Finding.count(self, compared: Comparison) -> Int {
+  match self {
+    :missing => compared.pairing.missing().size
+    :added => compared.pairing.added().size
+    :stray => compared.strays.size
+    :stretch => compared.stretches.size
+    :zone => compared.zones.size
+  }
+}
+
+fn Finding.section(self, compared: Comparison) -> Text {
+  lines = match self {
+    :missing => missing_lines(compared)
+    :added => added_lines(compared)
+    :stray => stray_lines(compared)
+    :stretch => compared.stretches.flat_map(stretch => stretch_lines(compared, stretch))
+    :zone => compared.zones.flat_map(zone => zone_lines(compared, zone))
+  }
+
+  section(@title, lines)
 }
 
 fn section_if_any(title: Str, rows: [List<Text>]) -> Text {
@@ -42,8 +74,11 @@ fn section(title: Str, rows: [List<Text>]) -> Text {
   output
 }
 
-fn movement(drift: Drift) -> List<List<Text>> {
-  [["Drift", shift_text(drift.shift)], ["Rotation", rotation_text(drift.clockwise_degrees())]]
+fn movement_section(drift: Drift) -> Text {
+  section("Overall movement", [
+    ["Drift", shift_text(drift.shift)],
+    ["Rotation", rotation_text(drift.clockwise_degrees())],
+  ])
 }
 
 fn stretching_lines(links: [Link]) -> List<List<Text>> {

@@ -26,6 +26,7 @@ expect_text err 'no such file or folder'
 
 expect_exit 0 "$PROGRAM" --help
 expect_text out usage
+expect_text out brief
 
 # Lost output is an error, so that a cut-off report isn't taken for a clean one.
 if [ -w /dev/full ]; then
