@@ -847,3 +847,40 @@ test "the brief gives several kinds of finding in the report's order" with scena
       """
   })
 }
+
+// Every flag has a partner and nothing is measured, so the brief has no other entries.
+test "a brief with an ambiguous row says so, and isn't all clear" with scenarios {
+  with_tool(() => {
+    poles = "1,-40,60\n2,200,60\n"
+    expect brief_on("{poles},0,0\n,50,0\n,100,0\n", "{poles},24,0\n,74,0\n,124,0\n") == """
+      To check: 1 ambiguous
+
+      Overall movement
+        Drift     none
+        Rotation  none
+
+      Ambiguous rows
+        row 1  flags are 24.00 m from their expected places as paired, and 26.00 m if slid by one
+               not measured; to settle it, number one of flags 1 to 2 in both surveys
+
+      """
+  })
+}
+
+test "the brief lists the flags that are beyond the poles" with scenarios {
+  with_tool(() => {
+    survey = flags_east(0, 0) + "1,69,-30\n2,349,-30\n"
+    expect brief_on(survey, survey) == """
+      To check: 2 beyond the poles
+
+      Overall movement
+        Drift     none
+        Rotation  none
+
+      Beyond the poles
+        row 1  flag 1        a wide rift here could go unseen
+        row 1  flags 7 to 8  a wide rift here could go unseen
+
+      """
+  })
+}

@@ -11,12 +11,15 @@ import ./survey { Marker }
 import ./zones { Crossing, Zone }
 
 // The kinds of thing to check, in the order of their sections. `word` is for the brief's verdict.
-table Finding | title: Str        | word: Str {
-  missing     | "Missing markers" | "missing"
-  added       | "New markers"     | "new"
-  stray       | "Out of line"     | "out of line"
-  stretch     | "Unusual strain"  | "strained"
-  zone        | "Sideways slip"   | "slipped"
+// The first two say where damage could go unseen, so a brief with either is never all clear.
+table Finding | title: Str         | word: Str {
+  ambiguity   | "Ambiguous rows"   | "ambiguous"
+  overhang    | "Beyond the poles" | "beyond the poles"
+  missing     | "Missing markers"  | "missing"
+  added       | "New markers"      | "new"
+  stray       | "Out of line"      | "out of line"
+  stretch     | "Unusual strain"   | "strained"
+  zone        | "Sideways slip"    | "slipped"
 }
 
 pub fn text(compared: Comparison) -> Text {
@@ -25,10 +28,9 @@ pub fn text(compared: Comparison) -> Text {
     section("Local stretching", stretching_lines(compared.links)),
     section("Markers", count_lines(compared)),
     section("Rows", row_lines(compared)),
-    section("Ambiguous rows", ambiguity_lines(compared)),
-    section_if_any("Beyond the poles", overhang_lines(compared)),
-  ].filter(block => not block.is_empty())
-  (overview + Finding.all.map(finding => finding.section(compared))).join("\n")
+  ]
+  shown = Finding.all.filter(finding => finding != :overhang or finding.count(compared) > 0)
+  (overview + shown.map(finding => finding.section(compared))).join("\n")
 }
 
 // Cuts the report down to a verdict, the overall movement and what there is to check.
@@ -43,6 +45,8 @@ pub fn brief(compared: Comparison) -> Text {
 // Counts the entries in its section. An entry can take several lines.
 fn Finding.count(self, compared: Comparison) -> Int {
   match self {
+    :ambiguity => compared.ambiguities.count(ambiguity => ambiguity is not none)
+    :overhang => compared.overhangs.sum(overhangs => overhangs.size)
     :missing => compared.pairing.missing().size
     :added => compared.pairing.added().size
     :stray => compared.strays.size
@@ -53,6 +57,8 @@ fn Finding.count(self, compared: Comparison) -> Int {
 
 fn Finding.section(self, compared: Comparison) -> Text {
   lines = match self {
+    :ambiguity => ambiguity_lines(compared)
+    :overhang => overhang_lines(compared)
     :missing => missing_lines(compared)
     :added => added_lines(compared)
     :stray => stray_lines(compared)
@@ -61,10 +67,6 @@ fn Finding.section(self, compared: Comparison) -> Text {
   }
 
   section(@title, lines)
-}
-
-fn section_if_any(title: Str, rows: [List<Text>]) -> Text {
-  if rows.is_empty() { "" } else { section(title, rows) }
 }
 
 fn section(title: Str, rows: [List<Text>]) -> Text {
