@@ -60,6 +60,11 @@ assert amounts == [
     f"slipped up to 2.40 m to the right, in {FLAGS_PER_ROW} lengths",
 ], amounts
 
+# Both poles are at one end. The brief counts the 2,000 lengths between the rows as one entry.
+verdict, *sections = run("--show", "brief").split("\n\n")
+assert verdict == "To check: 2 beyond the poles, 2 strained, 3 slipped", verdict
+assert len(sections) == 4 and all(section in report for section in sections)
+
 # There are 50 million exchanges to try here, so a new fit for each would never finish.
 poles = [(i, 50 * (i // 50), 50 * (i % 50)) for i in range(10_000)]
 save("before.csv", poles)
