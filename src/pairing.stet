@@ -101,6 +101,7 @@ pub fn Pairing.paired(self) -> List<Size> {
 // Returns the indexes of the earlier markers that have none.
 pub fn Pairing.missing(self) -> List<Size> {
   claim every earlier in 0..@before.size { result.has(earlier) == (@partners[earlier] is none) }
+  claim every earlier in result { earlier < @before.size }
 
   indexes_where(@partners, partner => partner is none)
 }
@@ -108,6 +109,7 @@ pub fn Pairing.missing(self) -> List<Size> {
 // Returns the indexes of the later markers that weren't in the earlier survey.
 pub fn Pairing.added(self) -> List<Size> {
   claim every later in 0..@after.size { result.has(later) == (@owners[later] is none) }
+  claim every later in result { later < @after.size }
 
   indexes_where(@owners, owner => owner is none)
 }

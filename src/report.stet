@@ -35,15 +35,36 @@ pub fn text(compared: Comparison) -> Text {
 
 // Cuts the report down to a verdict, the overall movement and what there is to check.
 pub fn brief(compared: Comparison) -> Text {
-  found = Finding.all.filter(finding => finding.count(compared) > 0)
+  found = findings_in(compared)
   counts = found.map(finding => "{finding.count(compared)} {finding.word}").join(", ")
   verdict = if found.is_empty() { "All clear\n" } else { "To check: {counts}\n" }
   sections = found.map(finding => finding.section(compared))
   ([verdict, movement_section(compared.drift)] + sections).join("\n")
 }
 
+fn findings_in(compared: Comparison) -> List<Finding> {
+  // No kind of finding is kept from the field party, and none is made up.
+  claim every finding: Finding { result.has(finding) == finding.is_in(compared) }
+
+  Finding.all.filter(finding => finding.count(compared) > 0)
+}
+
+spec fn Finding.is_in(self, compared: Comparison) -> Bool {
+  match self {
+    :ambiguity => any ambiguity in compared.ambiguities { ambiguity is not none }
+    :overhang => any overhangs in compared.overhangs { not overhangs.is_empty() }
+    :missing => any partner in compared.pairing.partners { partner is none }
+    :added => any owner in compared.pairing.owners { owner is none }
+    :stray => not compared.strays.is_empty()
+    :stretch => not compared.stretches.is_empty()
+    :zone => not compared.zones.is_empty()
+  }
+}
+
 // Counts the entries in its section. An entry can take several lines.
 fn Finding.count(self, compared: Comparison) -> Int {
+  claim (result > 0) == @is_in(compared)
+
   match self {
     :ambiguity => compared.ambiguities.count(ambiguity => ambiguity is not none)
     :overhang => compared.overhangs.sum(overhangs => overhangs.size)
