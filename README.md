@@ -29,6 +29,7 @@ row and its line in the earlier file, and gives positions (east, north) in the l
 | `--strain PERCENT` | 0.2 | A length is unusual if it changed by more than this, plus the noise. |
 | `--noise METERS` | 0.1 | How much a length can change from survey error alone. At least 0.01. |
 | `--slip METERS` | 0.5 | A length has to slip sideways by more than this to be listed. |
+| `--show brief` | | Prints a verdict, the overall movement and just the sections that have entries. |
 | `--show pairs` | | Prints a CSV of every marker: its status, its partner and its local movement. |
 | `--show lengths` | | Prints a CSV of every length that was measured between neighbors, with its strain and its slip. |
 
@@ -38,6 +39,37 @@ unused pole number in both files. If a rift crosses the row, number the flag on 
 The exit code is 0 whatever the findings, 1 for a mistake in a survey, 2 for a wrong command line or
 a file that can't be read, and 3 if the output couldn't be written. A thousand markers take about a
 tenth of a second, and ten thousand take up to about ten seconds.
+
+## The brief
+
+`--show brief` cuts the report down to send to the field. The other options, the refusals and the
+exit codes are as for the report.
+
+    To check: 1 out of line
+
+    Overall movement
+      Drift     100.00 m toward 090.0 degrees (east)
+      Rotation  none
+
+    Out of line
+      row 2 flag 4 (line 13)  3.00 m north  at 1280.00, 2063.00  probably replanted
+
+After the verdict and the overall movement come those of these sections that have entries, exactly
+as the report prints them. The verdict counts their entries, as in `To check: 2 missing, 1 new`.
+With no entries, it reads `All clear`.
+
+| Section | Its word in the verdict | One entry is |
+|-|-|-|
+| Ambiguous rows | `ambiguous` | a row |
+| Beyond the poles | `beyond the poles` | a run of flags in one row |
+| Missing markers | `missing` | a marker |
+| New markers | `new` | a marker |
+| Out of line | `out of line` | a marker |
+| Unusual strain | `strained` | a stretch of one or more lengths |
+| Sideways slip | `slipped` | a length, or a slip between two rows |
+
+The first two are kept because damage there could go unseen. So a runway with flags beyond its poles
+is never `All clear`.
 
 ## Poles
 
@@ -136,6 +168,9 @@ is only tested.
 - The flags of a row that are found to be beyond the poles are exactly those more than 10 m before
   or past all the poles that count. Choosing those poles, and giving each end one line, are only
   tested.
+- Of the seven sections that the brief can list, it picks just those that have findings. So it picks
+  none only if every marker is paired, and none is out of line, strained, slipped, in an ambiguous
+  row or found to be beyond the poles. The verdict's counts and all the wording are only tested.
 
 ## What's only tested
 
@@ -144,8 +179,8 @@ rows and their spacing, choosing each flag's partner, flags out of line (also be
 reading the files and wording the output. The tests use made-up runways whose true pairs are known,
 with stretch, shear, bends, noise, cracks, slips, rifts, gaps, bars of close flags, and lost and
 replanted flags. The search for mix-ups, the matcher, the choice of neighbors, the slips and their
-entries are also compared with brute force, and the report and the tables with the findings. It
-hasn't been tried on a real survey.
+entries are also compared with brute force, the report and the tables with the findings, and the
+brief with the report. It hasn't been tried on a real survey.
 
 ## Limits
 
