@@ -137,40 +137,49 @@ are judged in each piece as if it were a row.
 
 ## What's proved
 
-These hold for any two surveys that are accepted. They're about the comparison, from the markers
-that were read to the findings. That good surveys are accepted, and that the findings are printed,
-is only tested.
+These hold for any two surveys that are accepted. They start from the markers that were read, the
+rows that were found and the place where each flag was expected, and end before anything is printed.
+All of those steps are only tested, and so is giving each flag the right partner. So a proved length
+can still be between wrongly paired flags. [REVIEWS.md](REVIEWS.md) has such cases.
+
+Pairing:
 
 - No marker is paired with two others. A pole pairs only with its own number, and a flag only with a
   flag. The matcher is held to this by a check each time it makes a pair.
 - A pole whose number is in both surveys is always paired.
 - The missing markers and the new ones are exactly those that weren't paired.
-- A flag is only paired inside the area where it was looked for. Where that area is, and that it
-  reaches three quarters of a spacing, are only tested.
+- A flag is only paired inside the area where it was looked for. That area's size is only tested.
+
+Strain and slip:
+
 - If every marker and its partner differ by the same shift and rotation, to within a millimeter on
-  each axis, there's no stretch to inspect and no slip to list, whatever the options. That the right
-  flags get paired is only tested.
-- Each length is between two paired markers, and is right to the millimeter. The stretches to
-  inspect hold every length that changed by more than your limits, and no other.
-- The slips to list hold every measured length whose offsets all go one way and are over both
-  limits, and no other. This takes a row's lengths as they come in `--show lengths`. That they're in
-  order along the row is only tested, as are each slip's size and direction, and joining them into
-  entries.
+  each axis, no strain or slip is found, whatever the options.
+- Each measured length is between two paired markers, and is right to the millimeter.
 - Along a row that isn't ambiguous, each paired flag is measured to the next, stepping over those
-  that are called replanted. Choosing those, and the neighbors off the rows, is only tested.
-- A row is ambiguous if three paired flags in a row each stand at most twice as far from where the
-  next was expected as from their own places. Working out the expected places is only tested, and so
-  are the other reasons for doubt: a whole row's slide, and a jump at a wide rift.
-- When a row is ambiguous because it could be slid, the distances given for the slide add up to at
-  most twice those as paired.
+  that are called replanted. Which flags are called that is only tested, and so is which lengths are
+  measured off the rows.
 - Nothing is measured to a flag of an ambiguous row, or to a marker that's called replanted. This
   relies on no flag being in two rows, which is checked on every run.
+- The stretches to inspect hold every measured length that changed by more than your limits, and no
+  other.
+- The slips to list hold every measured length whose offsets all go one way and are over both
+  limits, and no other. Only tested: that a row's lengths are compared in order along it, each
+  slip's size and direction, and joining slips into entries.
+
+Warnings:
+
+- A row should be ambiguous if sliding it by one flag fits about equally well. One case of that is
+  proved: three consecutive flags are all paired, and each is at most twice as far from the next
+  one's expected place as from its own. The rest is only tested: a slide that leaves one of the
+  three missing, a whole row's slide, and a jump at a wide rift.
+- When a row is ambiguous because it could be slid, the distance given for the slide is at most
+  twice the one as paired, before rounding. That those two distances are right is only tested.
 - The flags of a row that are found to be beyond the poles are exactly those more than 10 m before
-  or past all the poles that count. Choosing those poles, and giving each end one line, are only
+  or past all the poles that count. Which poles count, and giving each end one line, are only
   tested.
-- Of the seven sections that the brief can list, it picks just those that have findings. So it picks
-  none only if every marker is paired, and none is out of line, strained, slipped, in an ambiguous
-  row or found to be beyond the poles. The verdict's counts and all the wording are only tested.
+- The brief picks each of its seven sections if there's a finding of that kind, and only then. So it
+  drops no kind of finding, but it isn't proved that `All clear` means an undamaged runway. The
+  verdict itself, with its counts, is only tested.
 
 ## What's only tested
 
