@@ -107,3 +107,101 @@ These follow README.md or NOTES.md, or the tests allow them, but they could hurt
 7. **A row that slid over two thirds of a spacing is measured from the wrong pairs.** Slide row 1 east
    by 45 m. It's 1 missing and 1 new, with strain that assumes a slide of 15 m west. Moving both rows
    30 m north gives 12 missing and 12 new. You've settled both, and I saw nothing worse.
+
+## 2027-01-07, a second review, of commit 5231c6a
+
+I looked where the first review didn't. I ran 12,000 made-up surveys with their lines in two orders,
+and followed the report's advice to number a flag in about 1,100 ambiguous ones. I tried rows of
+three to five, flags in groups, crossing runways, lead-in flags, a ring, extra flags planted between
+others, and the time for seven layouts at three sizes. For the files, I tried pipes, a link, the same
+survey twice, a file cut short or doubled, the program's own output, blank lines, quoted line
+breaks, semicolons, feet, degrees and a full disk. Nothing panicked. I found five more bugs.
+
+**The runway** is as above, and each later survey again has 100 m added to every east.
+
+### Bug 5: with flags four abreast, the rows run across the runway, and a slide isn't ambiguous
+
+**Input.** The poles are at (-50, 25), (1370, 25) and (660, 300). Eight straight rows have 12 flags
+each, 120 m apart from east 0. They're at north -15, -10, -5, 0, 50, 55, 60 and 65.
+
+**Right answer.** Eight rows of 12, since "longer rows get their flags first" (NOTES.md). With no
+change it's `All clear`. If the flags slide 3 m east, they're all paired. If they slide 60 m, the
+rows are ambiguous, by SPEC.md's last rule. With three abreast, no change is `All clear`, and a slide
+of 60 m is `6 ambiguous`.
+
+**What it did.** It finds 12 rows of 8, `running north`. With no change it's `12 beyond the poles`,
+though a pole stands off each end. A slide of 3, 4, 10 or 60 m adds `96 missing, 96 new`, with no row
+ambiguous. A crack that opens 4 m at east 400 makes eight flags missing and eight new. Unlike in
+bug 4, nothing is staggered.
+
+### Bug 6: the order of the lines decides whether flags are out of line
+
+**Input.** On the runway, the flag at (420, 0) moves 2.9 m north, and the one at (480, 0) moves 1.7 m
+north. Run it again with each row listed from east to west in the earlier file.
+
+**Right answer.** Both are `probably replanted`, as each is if it moves alone. Both moved over
+`--offset`, and the other ten didn't move at all. README.md says that the lines may be "in any order",
+so only the flags' names should differ between the runs.
+
+**What it did.** West to east, it's `2 strained, 1 slipped`, and no flag is out of line. East to west,
+it's `2 out of line`, with no strain or slip. README.md allows two replanted flags to read as a crack,
+but not the same positions to have two answers. Of 4,000 such runways, with two replanted flags or
+with one and a crack or slip, reversing the lines changed some flag's status in 100.
+
+### Bug 7: in a row of five, a flag that didn't move is blamed for two that did
+
+**Input.** Take five flags a row, with pole 2 at (290, 25) and pole 3 at (120, 300). The flags at
+(180, 0) and (240, 0) move 3 m north.
+
+**Right answer.** Those two are 3 m north and `probably replanted`, by NOTES.md's rule for "one or two
+flags that moved over `--offset` without their neighbors". Every other marker fits one shift exactly.
+
+**What it did.** Neither is out of line. The only flag that is, is `row 1 flag 3 (line 7)`, as
+`1.50 m south`, `probably replanted`. So the crew would move a sound flag. Unlike in bug 3, there's
+no smooth bend.
+
+### Bug 8: doubled flags make a large survey take minutes
+
+**Input.** Two rows of 4,500 flags, spaced as on the runway, with pole 2 at (269990, 25). Every fifth
+flag has a second one 2 m outside it, at north -2 or 52. That's 10,803 markers. Nothing else changes.
+
+**Right answer.** `All clear` in seconds. README.md says that "ten thousand take up to about ten
+seconds", and without the second flags it takes 3.3 s.
+
+**What it did.** `All clear` after 252 s, in a release build. The time grows about as the cube: 0.34 s
+for 1,083 markers and 17 s for 4,323, so a runway of ordinary size isn't hurt. Staggered rows are slow
+too. With 4,000 flags at 100 m spacing, in two rows 15 m apart, it takes 46 s.
+
+### Bug 9: a whole row's slide is described from one missing flag
+
+**Input.** On the runway, all of row 1 slides 36 m east.
+
+**Right answer.** The row is ambiguous. The 11 pairs in `--show pairs` are each 24 m from their
+expected places, and would be 36 m if slid. The crew may number any of them. A slide of 30 m gets
+that kind of advice: `number one of flags 1 to 11`.
+
+**What it did.** The row is ambiguous, but the distances are the wrong way around:
+`flags are 36.00 m from their expected places as paired, and 24.00 m if slid by one`. The advice is
+`number one of flags 1 to 1`, and flag 1 is the one that it lists as missing. Slides of 31, 32, 34,
+38 and 40 m go the same way.
+
+### For the owner to decide
+
+These too follow README.md or NOTES.md, but could hurt a crew.
+
+8. **Numbering flags can hide a slip.** Leave out pole 3, and move everything past east 330 north by
+   0.75 m. That's `2 slipped`. Number the flags at east 300 and 360 of both rows, as README.md advises
+   at a rift, and it's `All clear`, since a length between two poles has no references. With those at
+   240 and 420 numbered too, 1.5 m is `All clear`. Should a numbered flag stay in its row?
+9. **Latitude and longitude can be `All clear`.** README.md rules them out, but nothing checks. A
+   runway 220 m wide, with flags 300 m apart and a rift of 40 m, is `2 strained` in meters and
+   `All clear` in degrees, with a drift of 0.01 m. The usual runway in degrees is refused, but only
+   because two positions round to the same one. Should a survey under a meter across be refused?
+10. **Numbering the flag that the report names may not settle a slide.** Put the poles at (-50, -20),
+    (-50, 70) and (710, 25), and slide row 1 east by 30 m. It asks for `one of flags 1 to 11`. Number
+    flag 1, and it's astray and `probably replanted`, and the row is still ambiguous. README.md warns
+    of this only at a rift.
+11. **Ditto marks in a column of notes drop a marker.** Put a lone `"` in an extra column on two
+    consecutive lines. CSV reads that as one quoted cell, so the second line's marker isn't read,
+    and there's no message. In the later survey, it's then listed as missing. Should a cell with a
+    line break be refused?
