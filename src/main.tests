@@ -1,5 +1,7 @@
 // These tests run the real main on a simulated machine.
 import server/scenarios { CommandResult, run_command }
+import ./geometry { meters }
+import ./runways { drifted, nudged, three_pole_runway }
 
 // Runs the command on two surveys, which are given without their header.
 fn run_on(before: Str, after: Str, options: Str = "") -> CommandResult {
@@ -880,6 +882,55 @@ test "the brief lists the flags that are beyond the poles" with scenarios {
       Beyond the poles
         row 1  flag 1        a wide rift here could go unseen
         row 1  flags 7 to 8  a wide rift here could go unseen
+
+      """
+  })
+}
+
+// Returns what's printed for two made-up surveys, once the later has also drifted 100 m east.
+fn shown(view: Str, before: [Marker], after: [Marker]) -> Text {
+  ran = run_on(lines_of(before), lines_of(drifted(after, 100.0, 0.0, 0.0)), "--show {view}")
+  expect ran.exit_code == 0 and ran.stderr.is_empty()
+  ran.stdout
+}
+
+fn lines_of(markers: [Marker]) -> Text {
+  markers
+    .map(marker => {
+      pole = marker.pole.map(number => "{number}") else ""
+      "{pole},{meters(marker.at.east)},{meters(marker.at.north)}\n"
+    })
+    .join("")
+}
+
+test "three flags that slid 36 m of 60 leave their row ambiguous and unmeasured" with scenarios {
+  with_tool(() => {
+    before = three_pole_runway()
+    first = each(5, 10)
+    after = nudged(before, first + 2, first + 5, 36.0, 0.0)
+    expect shown("brief", before, after).contains("""
+      Ambiguous rows
+        row 1  flags are 24.00 m from their expected places as paired, and 36.00 m if slid by one
+               not measured; to settle it, number one of flags {first} to {first + 2} in both surveys
+
+      """)
+    expect shown("lengths", before, after) == """
+      from_line,to_line,row,before,after,change,percent,unusual,slip,slipped
+      17,18,2,60.000,60.000,0.000,0.000,no,0.000,no
+      18,19,2,60.000,60.000,0.000,0.000,no,0.000,no
+      19,20,2,60.000,60.000,0.000,0.000,no,0.000,no
+      20,21,2,60.000,60.000,0.000,0.000,no,0.000,no
+      21,22,2,60.000,60.000,0.000,0.000,no,0.000,no
+      22,23,2,60.000,60.000,0.000,0.000,no,0.000,no
+      23,24,2,60.000,60.000,0.000,0.000,no,0.000,no
+      24,25,2,60.000,60.000,0.000,0.000,no,0.000,no
+      25,26,2,60.000,60.000,0.000,0.000,no,0.000,no
+      26,27,2,60.000,60.000,0.000,0.000,no,0.000,no
+      27,28,2,60.000,60.000,0.000,0.000,no,0.000,no
+      2,17,,55.901,55.901,0.000,0.000,no,0.000,no
+      3,28,,55.901,55.901,0.000,0.000,no,0.000,no
+      4,22,,251.793,251.793,0.000,0.000,no,0.000,no
+      4,23,,251.793,251.793,0.000,0.000,no,0.000,no
 
       """
   })

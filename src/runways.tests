@@ -39,6 +39,25 @@ pub fn runway(
   markers
 }
 
+// Poles 1 and 2 off the ends and pole 3 out to the side. Then come rows that run east from 0, one
+// at each of `norths`, so the first flag is marker 3.
+pub fn three_pole_runway(
+  flags: Int = 12,
+  spacing: F64 = 60.0,
+  norths: [F64] = [0.0, 50.0],
+) -> List<Marker> {
+  length = F64(flags - 1) * spacing
+  var markers = List<Marker>()
+  add_marker(edit markers, -50.0, 25.0, 1)
+  add_marker(edit markers, length + 50.0, 25.0, 2)
+  add_marker(edit markers, length / 2.0, 300.0, 3)
+  for north in norths {
+    for flag in 0..flags { add_marker(edit markers, F64(flag) * spacing, north) }
+  }
+
+  markers
+}
+
 pub fn moved(markers: [Marker], to: fn(Vector) -> Vector) -> List<Marker> {
   markers.map(marker => Marker { ..marker, at: point(to(marker.at.vector())) })
 }
