@@ -1,6 +1,8 @@
 import random
 import vectors { vec2 }
-import ./runways { add_marker, cracked, drifted, jittered, moved, nudged, runway, without }
+import ./runways {
+  add_marker, cracked, drifted, jittered, moved, nudged, runway, three_pole_runway, without,
+}
 
 fn shuffled(markers: [Marker], seed: Int) -> List<Marker> {
   var rng = random.new(seed), order = copy markers
@@ -209,6 +211,60 @@ test "a row that has slid under a third of a spacing is paired" {
 test "a row is ambiguous if its last few flags have slid halfway" {
   before = runway(flags: 30)
   expect ambiguous_rows(compare(before, nudged(before, 26, 30, 25.0, 0.0))) == [true, false]
+}
+
+type RowSize = Int where 3 <= it <= 16
+type MiddleThird = Int where 34 <= it <= 66  // in hundredths of a spacing
+
+test "any three or more consecutive flags that slid about halfway make just their row ambiguous" (
+  flags: RowSize,
+  start: u8,
+  extra: u8,
+  slides: [MiddleThird; 16],
+  degrees: u16,
+  seed: u16,
+) {
+  spacing = each(60.0, 150.0)
+  way = each(-1.0, 1.0)
+  is_even = each(false, true)
+  first = Int(start) % (flags - 2)
+  count = 3 + Int(extra) % (flags - 2 - first)
+  before = jittered(three_pole_runway(flags, spacing), 0.5, seed)
+  var slid = copy before
+  for flag in first..first + count {
+    meters = way * spacing * F64(slides[if is_even { 0 } else { flag }]) / 100.0
+    slid = nudged(slid, 3 + flag, 4 + flag, meters, 0.0)
+  }
+
+  after = jittered(drifted(slid, 100.0, 200.0, F64(degrees)), 0.05, seed + 1)
+  expect ambiguous_rows(compare(before, shuffled(after, seed))) == [true, false]
+}
+
+test "so do three that slid just a third or two thirds, but not a little less or more" {
+  before = three_pole_runway()
+  first = each(3..13)
+  (meters, is_ambiguous) = each((19.9, false), (20.0, true), (40.0, true), (40.1, false))
+  slid = nudged(before, first, first + 3, each(-meters, meters), 0.0)
+  compared = compare(before, drifted(slid, 100.0, 200.0, each(0.0, 90.0)))
+
+  // At a row's end, a wider slide can be in doubt as a rift.
+  expect (compared.ambiguities[0] is some(:close_call(_))) == is_ambiguous
+}
+
+test "so do three that are left of four, whichever survey lacks the other" {
+  planted = three_pole_runway()
+  slid = nudged(planted, 7, 11, each(-36.0, -24.0, 24.0, 36.0), 0.0)
+  lost = [each(7..11)]
+  before = if each(false, true) { without(planted, lost) } else { planted }
+  expect ambiguous_rows(compare(before, without(slid, lost))) == [true, false]
+}
+
+test "new flags halfway between flags that stayed aren't a slide" {
+  before = three_pole_runway()
+  var after = copy before
+  for flag in 0..12 { add_marker(edit after, F64(flag) * 60.0 + 30.0, 0.0) }
+  compared = compare(before, after)
+  expect is_truly_paired(compared) and ambiguous_rows(compared) == [false, false]
 }
 
 test "one flag that's replanted halfway doesn't make its row ambiguous" {
