@@ -2,14 +2,7 @@
 
 ## Open questions about the spec
 
-1. May the brief leave out "Ambiguous rows" and "Beyond the poles"? Its ticket keeps only five other
-   sections, so a row that couldn't be measured, or that could hide a rift, might be sent as
-   `All clear`. That would break rules 4 and 8, which the ticket doesn't name. So the brief keeps
-   each of the two if it has entries, ahead of the five, and the verdict counts them, as in
-   `To check: 1 ambiguous, 2 beyond the poles, 1 new`. A runway with flags beyond its poles is then
-   never `All clear`. With no such entries, the brief is just as the ticket says.
-
-The owner's answers to the earlier ones are under "Settled by the owner".
+None. The owner's answers to the earlier ones are under "Settled by the owner".
 
 ## Rules that must always hold
 
@@ -27,6 +20,8 @@ The owner's answers to the earlier ones are under "Settled by the owner".
 11. Looking for slip changes no marker's partner.
 12. Each entry in the brief is word for word the report's.
 13. The counts in the brief's verdict match the entries under it.
+14. If three or more consecutive flags fit about equally well slid by one, their row is ambiguous,
+    whichever of them were paired.
 
 ## Other rules that a user would notice
 
@@ -45,8 +40,9 @@ The owner's answers to the earlier ones are under "Settled by the owner".
 - The search starts from the poles' rotation. If the longest row's rotation is within 15 degrees of
   that, and finds at least three more flags, it's used instead.
 - A whole row is ambiguous if any three of its flags together could be slid, as beyond a rift. A
-  missing flag counts among them if any flag stands about halfway to the next one's place. If
-  most of the row is a third of a spacing out, one flag that could be slid is enough.
+  flag that left its place counts among them if any flag stands about halfway to the next place,
+  even where that's past the row's end or in a gap. Lost flags may stand among the three. If most of
+  the row is a third of a spacing out, one flag that could be slid is enough.
 - A row is also ambiguous if its movement along itself jumps by two thirds of a spacing, between
   flags or from a flag to a pole, unless it comes straight back, as at a replanted flag. A pole
   counts if it's on the row, beyond its end or some flag's nearest, unless it's over a row's length
@@ -103,3 +99,5 @@ The owner's answers to the earlier ones are under "Settled by the owner".
   signs.
 - Flags beside a crack "moved together" if they did so to within `--offset`. Each side may also have
   turned or stretched evenly.
+- The brief keeps "Ambiguous rows" and "Beyond the poles", and its verdict counts them. Only flags
+  in rows count as beyond the poles.

@@ -141,7 +141,8 @@ pub fn compare(before: [Marker], after: [Marker], limits: Limits = Limits {}) ->
     if sliding.find(row, pairing, targets) is some(call) { return some(Ambiguity.close_call(call)) }
     seam = seams.find(row, pairing, layout, forecast.drift, poles)
       else seams.find_open(row, pairing, layout, forecast, poles)
-    seam.map(found => Ambiguity.seam(found))
+    if seam is some(found) { return some(Ambiguity.seam(found)) }
+    sliding.find_displaced(row, pairing, targets).map(call => Ambiguity.close_call(call))
   })
 
   pole_points = points_of(before, poles)

@@ -259,6 +259,13 @@ test "so do three that are left of four, whichever survey lacks the other" {
   expect ambiguous_rows(compare(before, without(slid, lost))) == [true, false]
 }
 
+test "flags that slid a little less than a third aren't stepped over as lost" {
+  before = three_pole_runway()
+  var after = nudged(before, 3, 15, 17.0, 0.0)
+  for flag in [4, 8, 12] { after = nudged(after, flag, flag + 1, 4.0, 0.0) }
+  expect ambiguous_rows(compare(before, after)) == [false, false]
+}
+
 test "new flags halfway between flags that stayed aren't a slide" {
   before = three_pole_runway()
   var after = copy before

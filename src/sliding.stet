@@ -18,11 +18,73 @@ const part_size = 3
 // A longer step is a gap in the row, where a flag has nothing to slide to.
 const max_step_in_spacings = 1.5
 
+// A flag is about halfway to the next place if it's within this part of the step from halfway.
+const halfway_margin = 0.2
+
 pub fn find(row: Row, pairing: Pairing, targets: [Target]) -> CloseCall? {
   claim if could_slide(row, pairing, targets) { result is not none }
   claim if result is some(call) { is_close(call.fits) }
 
   slide(row, pairing, targets, 1) else slide(row, pairing, targets, -1)
+}
+
+// `find` goes by each flag's partner, which may be the very flag that slid up from behind. This
+// looks for three that left their places, and each have a later flag about halfway to the next.
+pub fn find_displaced(row: Row, pairing: Pairing, targets: [Target]) -> CloseCall? {
+  claim if result is some(call) { is_close(call.fits) }
+
+  // A long step may be a gap, or the spacing of that part of the row, so both are tried.
+  for way in [1, -1] {
+    call = displaced_run(row, pairing, targets, List.filled(row.flags.size, F64(way) * row.spacing))
+      else displaced_run(row, pairing, targets, steps_ahead(row, targets, way))
+    if call is not none { return call }
+  }
+
+  none
+}
+
+// Returns each flag's step to the next one that way. The end flag has the one that led up to it.
+fn steps_ahead(row: Row, targets: [Target], way: Int) -> List<F64> {
+  List.filled_by(row.flags.size, position => {
+    beside = row.flags.get(position + way) else row.flags[position - way]
+    F64(way) * distance(targets[row.flags[position]].center, targets[beside].center)
+  })
+}
+
+// `steps` says how far along the row each flag's next place is. A lost flag doesn't end a run.
+fn displaced_run(row: Row, pairing: Pairing, targets: [Target], steps: [F64]) -> CloseCall? {
+  claim if result is some(call) { is_close(call.fits) }
+
+  var run = List<Fit>()
+  for position, flag in row.flags {
+    own = targets[flag]
+    has_stayed = pairing.partners[flag] is not none
+      and distance(own.center, pairing.track(flag).to)
+        < (0.5 - halfway_margin) * steps[position].abs()
+    if has_stayed {
+      run.clear()
+      continue
+    }
+
+    next = Target { ..own, center: own.center + own.direction * steps[position] }
+    later = flag_between(pairing, own, next) else continue
+    run.push(Fit.of(position, pairing.after[later].at.vector(), own, next))
+    if run.size >= part_size and either_way(run.last_items(part_size)) is some(call) { return call }
+  }
+
+  none
+}
+
+// Takes the flags to be paired whichever way leaves them nearer, as the matcher prefers.
+fn either_way(fits: [Fit]) -> CloseCall? {
+  require not fits.is_empty()
+
+  claim if result is some(call) { is_close(call.fits) }
+
+  is_nearer = fits.sum(fit => fit.kept) <= fits.sum(fit => fit.slid)
+  paired =
+    fits.map(fit => if is_nearer { fit } else { Fit { ..fit, kept: fit.slid, slid: fit.kept } })
+  if is_close_call(paired) { CloseCall { fits: paired } } else { none }
 }
 
 // Whether three paired flags in a row each stand at most twice as far from where the next was
@@ -87,11 +149,14 @@ fn fit_at(row: Row, pairing: Pairing, targets: [Target], position: Size, step: I
 
   (flag, next) = (row.flags[position], try row.flags.get(position + step))
   later = try (pairing.partners[flag] else flag_between(pairing, targets[flag], targets[next]))
-  found = pairing.after[later].at.vector()
+  Fit.of(position, pairing.after[later].at.vector(), targets[flag], targets[next])
+}
+
+fn Fit.of(position: Size, found: Vector, own: Target, next: Target) -> Fit {
   Fit {
     position,
-    kept: millimeters_between(found, targets[flag].center),
-    slid: millimeters_between(found, targets[next].center),
+    kept: millimeters_between(found, own.center),
+    slid: millimeters_between(found, next.center),
   }
 }
 
@@ -101,7 +166,7 @@ fn flag_between(pairing: Pairing, own: Target, next: Target) -> Size? {
   between = Target {
     ..own,
     center: (own.center + next.center) / 2.0,
-    along: distance(own.center, next.center) / 5.0,
+    along: halfway_margin * distance(own.center, next.center),
   }
 
   pairing.after.find_where(marker => marker.is_flag() and between.misfit(marker.at.vector()) < 1.0)
