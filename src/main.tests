@@ -935,3 +935,30 @@ test "three flags that slid 36 m of 60 leave their row ambiguous and unmeasured"
       """
   })
 }
+
+test "a pole that was replanted a runway's width away shows as strain and slip" with scenarios {
+  with_tool(() => {
+    before = three_pole_runway()
+    expect shown("brief", before, nudged(before, 0, 1, 0.0, 50.0)) == """
+      To check: 1 strained, 2 slipped
+
+      Overall movement
+        Drift     100.02 m toward 088.9 degrees (east)
+        Rotation  0.774 degrees clockwise
+
+      Unusual strain
+        pole 1 (line 2) to row 1 flag 1 (line 5)
+          stretched 34.24 m in 55.90 m (+61.25%)
+          from 50.00, 75.00 to 100.00, 0.00
+
+      Sideways slip
+        pole 1 (line 2) to row 1 flag 1 (line 5)
+          slipped 44.72 m to the right
+          from 50.00, 75.00 to 100.00, 0.00
+        pole 1 (line 2) to row 2 flag 1 (line 17)
+          slipped 44.72 m to the right
+          from 50.00, 75.00 to 100.00, 50.00
+
+      """
+  })
+}
