@@ -1,4 +1,7 @@
-import ./runways { add_marker, drifted, moved, runway }
+import ./comparison
+import ./runways {
+  add_marker, drifted, jittered, moved, nudged, runway, three_pole_runway, without,
+}
 import ./survey { Marker }
 
 fn targets_for(before: [Marker], after: [Marker]) -> List<Target> {
@@ -42,4 +45,62 @@ test "a flag with a long, thin target doesn't anchor on the flag beside it" {
   for index, target in targets_for(before, after) {
     expect distance(target.center, after[index].at.vector()) < 0.1
   }
+}
+
+type Spot = Int where -15 <= it <= 80  // in tens of meters
+type Meters = Int where -150 <= it <= 150
+type FlagIndex = Int where 3 <= it < 27
+
+// Surveys that look mixed up are refused, which gives no flag a partner.
+fn expect_no_wrong_guess(before: [Marker], after: [Marker]) {
+  compared = comparison.compare(before, after) catch :mixed_up(_) { return }
+  pairing = compared.pairing
+  for flag in compared.layout.flags.filter(flag => not compared.is_in_ambiguous_row(flag)) {
+    expect pairing.partners[flag].map(later => after[later].line)
+      == after.first_where(marker => marker.line == before[flag].line)?.line
+  }
+}
+
+test "one replanted pole of three or more leaves each flag its partner, or its row ambiguous" (
+  spots: [(Spot, Spot); 5],
+  choice: u8,
+  step: (Meters, Meters),
+  lost: [FlagIndex; 2],
+  degrees: u16,
+  seed: u16,
+) {
+  var before = jittered(three_pole_runway()[3..], 0.5, seed)
+  poles = each(3, 4, 5)
+  for i, (x, y) in spots[..poles] {
+    add_marker(edit before, F64(10 * x + i), F64(3 * y), u64(i + 1))
+  }
+
+  pole = 24 + Int(choice) % poles
+  after = without(nudged(before, pole, pole + 1, F64(step.0), F64(step.1)), lost[..each(0, 2)])
+  expect_no_wrong_guess(before, drifted(after, 100.0, 200.0, F64(degrees)))
+}
+
+test "so it does on the usual runway, for any pole and any way that it moved" {
+  before = three_pole_runway(norths: [0.0, each(30.0, 50.0)])
+  pole = each(0..3)
+  for east in -4..=4 {
+    for north in -6..=6 {
+      after = nudged(before, pole, pole + 1, F64(east) * 30.0, F64(north) * 15.0)
+      expect_no_wrong_guess(before, drifted(after, 100.0, 0.0, 0.0))
+    }
+  }
+}
+
+test "flags that are in no row don't follow a replanted pole either" {
+  var before = three_pole_runway()
+  for north in [320.0, 350.0] { add_marker(edit before, 340.0, north) }
+  expect_no_wrong_guess(before, nudged(before, 2, 3, 0.0, each(-30.0, 30.0)))
+}
+
+test "a replanted pole is still seen through on ice that stretched, with lost and new flags" {
+  before = three_pole_runway()
+  stretched = moved(nudged(before, 0, 1, 0.0, 50.0), at => vec2(at.x * 1.005, at.y))
+  var after = without(stretched, [6, 20])
+  add_marker(edit after, 200.0, 150.0)
+  expect_no_wrong_guess(before, jittered(after, 0.05, 1))
 }
