@@ -22,6 +22,8 @@ None. The owner's answers to the earlier ones are under "Settled by the owner".
 13. The counts in the brief's verdict match the entries under it.
 14. If three or more consecutive flags fit about equally well slid by one, their row is ambiguous,
     whichever of them were paired.
+15. With three or more poles, replanting one, while nothing else moves, never gives a flag the wrong
+    partner unless its row is called ambiguous.
 
 ## Other rules that a user would notice
 
@@ -39,6 +41,9 @@ None. The owner's answers to the earlier ones are under "Settled by the owner".
   The reach is never under a meter. A flag that moved further is listed as missing and as new.
 - The search starts from the poles' rotation. If the longest row's rotation is within 15 degrees of
   that, and finds at least three more flags, it's used instead.
+- With three or more poles, the search leaves out one that's over ten times as far from its place as
+  the other poles and the flags are from theirs, if that finds at least three more flags, or every
+  flag of either survey. That pole is still measured, and can still put a row in doubt as a rift.
 - A whole row is ambiguous if any three of its flags together could be slid, as beyond a rift. A
   flag that left its place counts among them if any flag stands about halfway to the next place,
   even where that's past the row's end or in a gap. Lost flags may stand among the three. If most of

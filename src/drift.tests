@@ -34,3 +34,21 @@ test "a pole is astray once its distances have changed by over 20%" {
   pole = Track { from: vec2(100.0, 0.0), to: vec2(meters, 0.0) }
   expect is_astray(pole, [still, pole]) == is_expected
 }
+
+type Spot = Int where -500 <= it <= 500
+
+test "each track's share of the error is what a fresh fit without it would save" (
+  spots: [(Spot, Spot, Spot, Spot); 6],
+) {
+  tracks = spots[..each(3..=6)].map(((a, b, c, d)) => Track {
+    from: vec2(F64(a), F64(b)),
+    to: vec2(F64(c), F64(d)),
+  })
+
+  for i, share in shares_of_error(tracks) {
+    saved = squared_errors(tracks) - squared_errors(tracks[..i] + tracks[i + 1..])
+    expect (share - saved).abs() < 1e-3
+  }
+}
+
+fn squared_errors(tracks: [Track]) -> F64 { misfit(tracks).powi(2) * F64(tracks.size) }

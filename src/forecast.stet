@@ -7,8 +7,8 @@ import vectors { vec2 }
 import ./drift { Drift }
 import ./geometry { Vector, distance }
 import ./layout { Layout }
-import ./lists { indexes_where, median }
-import ./pairing { Pairing }
+import ./lists { median }
+import ./pairing { Pairing, Track }
 
 // The ellipse in which a marker is looked for. `along` and `across` are its radii in meters.
 pub data Target { center: Vector, direction: Vector, along: F64, across: F64 }
@@ -40,8 +40,8 @@ const max_voter_distance_ratio = 3.0
 // The rows may have turned by up to 15 degrees against the poles.
 const max_turn_sine = 0.26
 
-// The rows' rotation has to find this many more flags than the poles' does. Otherwise an end flag
-// that was replanted could turn the whole forecast toward itself.
+// Another start has to find this many more flags than all the poles do. Otherwise an end flag that
+// was replanted could turn the whole forecast toward itself.
 const min_gain = 3
 
 // `leftovers` holds each anchor's movement beyond the drift.
@@ -60,6 +60,47 @@ pub data Forecast { drift: Drift, targets: List<Target> }
 pub fn Forecast.of(pairing: Pairing, layout: Layout, poles: [Size]) -> Forecast {
   require poles.size >= 2
 
+  var best = from_all_poles(pairing, layout, poles)
+
+  // One replanted pole can draw the flags near it onto their neighbors, and the rest then follow.
+  // So the flags are also looked for without each pole that's out of step with the others.
+  sightings = sightings_in(pairing)
+  for suspect in drift.suspects(pairing.tracks(poles)) {
+    found = best.finds(layout, sightings)
+    if count_in(found) == layout.flags.size { break }
+    others = poles[..suspect] + poles[suspect + 1..]
+    other = Field.of(pairing, layout, drift.fit(pairing.tracks(others)), others).forecast()
+    finds = other.finds(layout, sightings)
+    rest = pairing.tracks(others) + finds.filter_map(track => track)
+    if drift.moved_alone(pairing.track(poles[suspect]), rest)
+        and is_better(finds, found, sightings.size) {
+      best = other
+    }
+  }
+
+  best
+}
+
+// Takes each flag to the sighting that's close to where it was expected, if there is one.
+fn Forecast.finds(self, layout: Layout, sightings: [Vector]) -> List<Track?> {
+  layout.flags.map(flag => {
+    @targets[flag].sighting_among(sightings).map(to => Track { from: layout.points[flag], to })
+  })
+}
+
+// Two flags that found the same sighting count once.
+fn count_in(finds: [Track?]) -> Int {
+  Set.of(finds.filter_map(find => find.map(track => (track.to.x.bits(), track.to.y.bits())))).size
+}
+
+// A pole beyond a rift is out of step too, and leaving that one out finds about as many flags, with
+// some left over in both surveys. So a small gain only counts if a survey is all accounted for.
+fn is_better(finds: [Track?], so_far: [Track?], sighting_count: Size) -> Bool {
+  is_complete = count_in(finds) == min(finds.size, sighting_count)
+  count_in(finds) >= count_in(so_far) + min_gain or (is_complete and finds != so_far)
+}
+
+fn from_all_poles(pairing: Pairing, layout: Layout, poles: [Size]) -> Forecast {
   var field = Field.of(pairing, layout, drift.fit(pairing.tracks(poles)), poles)
 
   // Poles that stand close together give a poor rotation, since a meter between them turns the
@@ -71,9 +112,13 @@ pub fn Forecast.of(pairing: Pairing, layout: Layout, poles: [Size]) -> Forecast 
     if other.anchors.size >= anchors_to_win { field = other }
   }
 
+  field.forecast()
+}
+
+fn Field.forecast(self) -> Forecast {
   Forecast {
-    drift: field.drift,
-    targets: List.filled_by(layout.points.size, marker => field.target(marker)),
+    drift: @drift,
+    targets: List.filled_by(@layout.points.size, marker => @target(marker)),
   }
 }
 
@@ -87,9 +132,20 @@ fn turned_with_rows(drift: Drift, earlier: Layout, later: Layout) -> Drift? {
   Drift { ..drift, turn: drift.turn.rotate(vec2(expected.dot(found), expected.cross(found))) }
 }
 
+// Returns where the later survey's flags stand.
+fn sightings_in(pairing: Pairing) -> List<Vector> {
+  pairing.after.filter(marker => marker.is_flag()).map(marker => marker.at.vector())
+}
+
+// Returns the nearest sighting that's close enough to be an anchor. This goes by distance, since a
+// long, thin target can favor a flag that's further away.
+fn Target.sighting_among(self, sightings: [Vector]) -> Vector? {
+  close = sightings.filter(point => @misfit(point) <= max_anchor_misfit)
+  close.min_by(point => distance(@center, point))
+}
+
 fn Field.of(pairing: Pairing, layout: Layout, drift: Drift, poles: [Size]) -> Field {
-  sightings = indexes_where(pairing.after, marker => marker.is_flag())
-    .map(later => pairing.after[later].at.vector())
+  sightings = sightings_in(pairing)
   var field = Field { layout, drift, poles: Set.of(poles), anchors: [], leftovers: Map() }
   var waiting = layout.flags.map(flag => Waiting { flag, gap: F64.infinity() })
   for pole in poles { field.add_anchor(pole, pairing.track(pole).to, edit waiting) }
@@ -97,11 +153,7 @@ fn Field.of(pairing: Pairing, layout: Layout, drift: Drift, poles: [Size]) -> Fi
   var not_found = List<Size>()
   while waiting.find_min_by(entry => entry.gap) is some(next) {
     flag = waiting.remove(next).flag
-    target = field.target(flag)
-    close = sightings.filter(point => target.misfit(point) <= max_anchor_misfit)
-
-    // This goes by distance, since a long, thin target can favor a flag that's further away.
-    if close.min_by(point => distance(target.center, point)) is some(found) {
+    if field.target(flag).sighting_among(sightings) is some(found) {
       // The new anchor changes the forecast along its row, so those flags get another try.
       for other in not_found.filter(other => layout.is_in_line(other, flag)) {
         waiting.push(Waiting { flag: other, gap: F64.infinity() })
