@@ -78,6 +78,13 @@ pub fn nudged(markers: [Marker], first: Int, end: Int, east: F64, north: F64) ->
   markers[..first] + drifted(markers[first..end], east, north, 0.0) + markers[end..]
 }
 
+// Moves the markers from index `first` on, each by one of `norths`.
+pub fn bent(markers: [Marker], first: Int, norths: [F64]) -> List<Marker> {
+  var after = copy markers
+  for i, north in norths { after = nudged(after, first + i, first + i + 1, 0.0, north) }
+  after
+}
+
 // Moves everything that's past `edge` meters east, by so many meters north.
 pub fn cracked(markers: [Marker], edge: F64, north: F64) -> List<Marker> {
   moved(markers, at => if at.x > edge { at + vec2(0.0, north) } else { at })
