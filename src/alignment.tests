@@ -1,6 +1,9 @@
+import math { pi }
 import ./comparison
 import ./limits { Limits }
-import ./runways { add_marker, cracked, drifted, jittered, moved, nudged, runway }
+import ./runways {
+  add_marker, bent, cracked, drifted, jittered, moved, nudged, runway, three_pole_runway,
+}
 import ./survey { Marker }
 
 // Returns each stray marker, and whether it's taken to be replanted.
@@ -134,4 +137,82 @@ test "bends are judged in the whole row if its slips go both ways, or leave a sh
   // With so wide a limit there's no unusual slip, so there are no pieces either.
   whole = strays_in(before, after, Limits { slip: 100 })
   expect strays_in(before, after) == whole and whole.any(((_, is_replanted)) => not is_replanted)
+}
+
+// Each shape rises from 0 to 1 and falls back, as `part` goes from 0 to 1.
+type Shape = arch | sine | bell | peak
+
+fn Shape.height(self, part: F64) -> F64 {
+  if part <= 0.0 or part >= 1.0 { return 0.0 }
+  match self {
+    :arch => 4.0 * part * (1.0 - part)
+    :sine => (pi * part).sin()
+    :bell => (pi * part).sin().powi(2)
+    :peak => 1.0 - (2.0 * part - 1.0).abs()
+  }
+}
+
+type BendSize = Int where 3 <= it <= 12
+type Margin = Int where 0 <= it <= 7
+type Decimeters = Int where 10 <= it <= 120
+
+// `margins` are the flags that stood still on each side of the bend.
+test "no flag is called replanted if three or more bent smoothly, anywhere in a row of any size" (
+  shape: Shape,
+  count: BendSize,
+  margins: (Margin, Margin),
+  height: Decimeters,
+  degrees: u16,
+  seed: u16,
+) {
+  before = jittered(three_pole_runway(flags: margins.0 + count + margins.1), 0.5, seed)
+  meters = each(-1.0, 1.0) * F64(height) / 10.0
+  norths = List.filled_by(count, i => meters * shape.height(F64(i + 1) / F64(count + 1)))
+  after = drifted(bent(before, 3 + margins.0, norths), 0.0, 0.0, F64(degrees))
+  expect replanted_in(before, jittered(after, 0.01, seed + 1)) == []
+}
+
+fn replanted_in(before: [Marker], after: [Marker]) -> List<Size> {
+  strays_in(before, after).filter(((_, is_replanted)) => is_replanted).map(((marker, _)) => marker)
+}
+
+test "nor if the bend is lopsided, flat on top, a wave, or cut off by the row's end" {
+  before = three_pole_runway()
+  (first, norths) = each<(Int, List<F64>)>(
+    (4, [1.6, 5.7, 4.4, 0.3]),
+    (4, [2.0, 4.0, 5.5]),
+    (1, [3.0, 3.0, 3.0]),
+    (2, [3.0, 4.0, 3.0, 0.0, -3.0, -4.0, -3.0]),
+    (9, [1.0, 4.0, 9.0]),
+    (8, [2.0, 4.0, 6.0, 3.0]),
+  )
+
+  expect replanted_in(before, bent(before, 3 + first, norths)) == []
+}
+
+test "nor if it also moved along the row" {
+  before = three_pole_runway()
+  north = each(0.0, 1.0)
+  var after = copy before
+  for i, meters in [3.0, 6.0, 8.0, 6.0, 3.0] {
+    after = nudged(after, 6 + i, 7 + i, meters, north * meters)
+  }
+
+  expect replanted_in(before, after) == []
+}
+
+// These distances don't put the two in line with a third flag, which can read as a crack.
+test "one or two flags that moved without their neighbors are still replanted, wherever they are" {
+  before = three_pole_runway()
+  first = each(3..14)
+  second = each(first + 1..15)
+  (one, other) = each((3.0, 3.0), (6.0, -9.0), (-9.0, 6.0))
+  after = bent(bent(before, first, [one]), second, [other])
+  expect replanted_in(before, after) == [Size(first), Size(second)]
+}
+
+test "so is a flag that stands far out from a bend, and no other is" {
+  before = three_pole_runway()
+  after = bent(before, 6, [2.0, 4.0, each(-9.0, 20.0), 4.0, 2.0])
+  expect replanted_in(before, after) == [8]
 }
