@@ -24,6 +24,7 @@ None. The owner's answers to the earlier ones are under "Settled by the owner".
     whichever of them were paired.
 15. With three or more poles, replanting one, while nothing else moves, never gives a flag the wrong
     partner unless its row is called ambiguous.
+16. No flag in a smooth bend of three or more is called replanted.
 
 ## Other rules that a user would notice
 
@@ -62,7 +63,10 @@ None. The owner's answers to the earlier ones are under "Settled by the owner".
 - One or two flags that moved over `--offset` without their neighbors are "probably replanted". They
   have no say in the drift, and lengths step over them, as they do over missing flags. Three or more
   that moved sideways together are a bend in the row, and are still measured. So are end flags that
-  carry on a bend.
+  carry on a bend, and three or more that moved smoothly along the row.
+- A neighbor moved with a flag if it stands out the same way, by over half of `--offset` and 15% of
+  the step up to that flag. At a row's end, a flag is only replanted if the next three are level.
+  Nor is it if it stood still against the poles, and the row comes back to its line further on.
 - Where three or more flags on each side of a crack moved together, none of them is replanted,
   whatever `--slip` is. One or two replanted flags may stand among them.
 - If a row's unusual slips all go one way, and cut it into pieces of three or more paired flags,

@@ -7,6 +7,7 @@ import ./layout { Row }
 import ./limits { Limits }
 import ./lists { indexes_where, median }
 import ./pairing { Pairing, Track }
+import ./replanting { Flag }
 
 // A marker that moved by `offset` more than it should have. It's taken to be replanted if its
 // neighbors didn't move with it. Otherwise the row itself is bent or broken there.
@@ -42,9 +43,18 @@ pub fn strays(row: Row, pairing: Pairing, drift: Drift, limits: Limits) -> List<
   })
 
   steady = indexes_where(jumps, jump => jump.length() <= limit)
+  alone = replanting.moved_alone(
+    List.filled_by(flags.size, i => Flag {
+      station: stations[i],
+      movement: vec2(forward[i], direction.cross(drift.leftover(tracks[i]))),
+      jump: jumps[i],
+    }),
+    limit,
+  )
+
   var found = List<Stray>()
   for i, marker in flags {
-    if jumps[i].length() > limit and not is_beyond_crack(i, steady, stations, forward, limits) {
+    if alone.has(i) and not is_beyond_crack(i, steady, stations, forward, limits) {
       found.push(Stray { marker, offset: jumps[i].rotate(direction), is_replanted: true })
     } else if across[i].abs() > limit {
       found.push(bend(marker, direction, across[i]))

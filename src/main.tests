@@ -1000,7 +1000,7 @@ test "five flags in a smooth bend are all a bend, and the worst squeeze is liste
       """
     brief = shown("brief", before, after)
     expect brief.contains(
-      "row 1 flag 6 (line 10)  5.00 m north  at 400.00, 5.00  the row bends here"
+      "row 1 flag 6 (line 10)  4.66 m north  at 400.00, 5.00  the row bends here"
     )
     expect brief.contains("(line 10) to row 2 flag 6 (line 22)\n    squeezed 5.00 m in 50.00 m")
   })
