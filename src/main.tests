@@ -1,7 +1,8 @@
 // These tests run the real main on a simulated machine.
+import vectors { vec2 }
 import server/scenarios { CommandResult, run_command }
 import ./geometry { meters }
-import ./runways { bent, drifted, nudged, three_pole_runway }
+import ./runways { bent, drifted, moved, nudged, three_pole_runway }
 
 // Runs the command on two surveys, which are given without their header.
 fn run_on(before: Str, after: Str, options: Str = "") -> CommandResult {
@@ -1036,5 +1037,105 @@ test "a short row that bowed is measured at every flag" with scenarios {
       10,16,,50.000,50.000,0.000,0.000,no,0.000,no
 
       """
+  })
+}
+
+fn four_abreast() -> List<Marker> {
+  three_pole_runway(12, 120.0, [-15.0, -10.0, -5.0, 0.0, 50.0, 55.0, 60.0, 65.0])
+}
+
+test "with flags four abreast, a crack is measured along each of the eight rows" with scenarios {
+  with_tool(() => {
+    after = moved(four_abreast(), at => if at.x > 400.0 { at + vec2(4.0, 0.0) } else { at })
+    expect shown("brief", four_abreast(), after) == """
+      To check: 8 strained
+
+      Overall movement
+        Drift     102.67 m toward 090.0 degrees (east)
+        Rotation  0.001 degrees clockwise
+
+      Unusual strain
+        row 1 flag 4 (line 8) to row 1 flag 5 (line 9)
+          stretched 4.00 m in 120.00 m (+3.33%)
+          from 460.00, -15.00 to 584.00, -15.00
+        row 2 flag 4 (line 20) to row 2 flag 5 (line 21)
+          stretched 4.00 m in 120.00 m (+3.33%)
+          from 460.00, -10.00 to 584.00, -10.00
+        row 3 flag 4 (line 32) to row 3 flag 5 (line 33)
+          stretched 4.00 m in 120.00 m (+3.33%)
+          from 460.00, -5.00 to 584.00, -5.00
+        row 4 flag 4 (line 44) to row 4 flag 5 (line 45)
+          stretched 4.00 m in 120.00 m (+3.33%)
+          from 460.00, 0.00 to 584.00, 0.00
+        row 5 flag 4 (line 56) to row 5 flag 5 (line 57)
+          stretched 4.00 m in 120.00 m (+3.33%)
+          from 460.00, 50.00 to 584.00, 50.00
+        row 6 flag 4 (line 68) to row 6 flag 5 (line 69)
+          stretched 4.00 m in 120.00 m (+3.33%)
+          from 460.00, 55.00 to 584.00, 55.00
+        row 7 flag 4 (line 80) to row 7 flag 5 (line 81)
+          stretched 4.00 m in 120.00 m (+3.33%)
+          from 460.00, 60.00 to 584.00, 60.00
+        row 8 flag 4 (line 92) to row 8 flag 5 (line 93)
+          stretched 4.00 m in 120.00 m (+3.33%)
+          from 460.00, 65.00 to 584.00, 65.00
+
+      """
+  })
+}
+
+test "flags four abreast are paired if they slid 8 m, and ambiguous if 60 m" with scenarios {
+  with_tool(() => {
+    before = four_abreast()
+    expect shown("brief", before, nudged(before, 3, 99, 8.0, 0.0)) == """
+      To check: 6 strained, 6 slipped
+
+      Overall movement
+        Drift     107.76 m toward 090.0 degrees (east)
+        Rotation  0.007 degrees counterclockwise
+
+      Unusual strain
+        pole 1 (line 2) to row 4 flag 1 (line 41)
+          stretched 7.26 m in 55.90 m (+12.98%)
+          from 50.00, 25.00 to 108.00, 0.00
+        pole 1 (line 2) to row 5 flag 1 (line 53)
+          stretched 7.26 m in 55.90 m (+12.98%)
+          from 50.00, 25.00 to 108.00, 50.00
+        pole 2 (line 3) to row 4 flag 12 (line 52)
+          squeezed 7.02 m in 55.90 m (-12.57%)
+          from 1470.00, 25.00 to 1428.00, 0.00
+        pole 2 (line 3) to row 5 flag 12 (line 64)
+          squeezed 7.02 m in 55.90 m (-12.57%)
+          from 1470.00, 25.00 to 1428.00, 50.00
+        pole 3 (line 4) to row 8 flag 6 (line 94)
+          squeezed 1.85 m in 242.54 m (-0.76%)
+          from 760.00, 300.00 to 708.00, 65.00
+        pole 3 (line 4) to row 8 flag 7 (line 95)
+          stretched 2.10 m in 242.54 m (+0.87%)
+          from 760.00, 300.00 to 828.00, 65.00
+
+      Sideways slip
+        pole 1 (line 2) to row 4 flag 1 (line 41)
+          slipped 3.58 m to the left
+          from 50.00, 25.00 to 108.00, 0.00
+        pole 1 (line 2) to row 5 flag 1 (line 53)
+          slipped 3.58 m to the right
+          from 50.00, 25.00 to 108.00, 50.00
+        pole 2 (line 3) to row 4 flag 12 (line 52)
+          slipped 3.58 m to the left
+          from 1470.00, 25.00 to 1428.00, 0.00
+        pole 2 (line 3) to row 5 flag 12 (line 64)
+          slipped 3.58 m to the right
+          from 1470.00, 25.00 to 1428.00, 50.00
+        pole 3 (line 4) to row 8 flag 6 (line 94)
+          slipped 7.75 m to the left
+          from 760.00, 300.00 to 708.00, 65.00
+        pole 3 (line 4) to row 8 flag 7 (line 95)
+          slipped 7.75 m to the left
+          from 760.00, 300.00 to 828.00, 65.00
+
+      """
+    expect shown("brief", before, nudged(before, 3, 99, 60.0, 0.0))
+      .starts_with("To check: 8 ambiguous")
   })
 }
