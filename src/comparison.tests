@@ -1,13 +1,6 @@
-import random
 import vectors { vec2 }
 import ./runways {
-  add_marker, cracked, drifted, jittered, moved, nudged, runway, three_pole_runway, without,
-}
-
-fn shuffled(markers: [Marker], seed: Int) -> List<Marker> {
-  var rng = random.new(seed), order = copy markers
-  rng.shuffle(edit order)
-  order
+  add_marker, cracked, drifted, jittered, moved, nudged, runway, shuffled, three_pole_runway, without,
 }
 
 // Whether each marker is paired with its real self, or with nothing if it's really gone.

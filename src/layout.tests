@@ -1,4 +1,4 @@
-import ./runways { add_marker, drifted, jittered, runway }
+import ./runways { add_marker, drifted, jittered, runway, shuffled, three_pole_runway, without }
 
 fn rows_of(markers: [Marker]) -> List<List<Size>> { Layout.of(markers).rows.map(row => row.flags) }
 
@@ -44,4 +44,30 @@ test "a runway's row ends at four lost flags" {
   var markers = runway(flags: 20)
   markers.remove_range(8, 12)
   expect rows_of(markers) == [count_from(0, 8), count_from(8, 8), count_from(16, 20)]
+}
+
+type Abreast = Int where 1 <= it <= 8
+type Step = Int where 2 <= it <= 10
+type Spacing = Int where 60 <= it <= 300
+
+// The markers are what's left of three poles and then some rows of this many flags, in any order.
+fn expect_planted_rows(markers: [Marker], flags_in_row: Int) {
+  rows = rows_of(markers).map(row => row.map(flag => markers[flag].line).sorted()).sorted()
+  lines = markers.filter(marker => marker.is_flag()).map(marker => marker.line).sorted()
+  expect rows == lines.group_by(line => (line - 3) / flags_in_row).values()
+}
+
+test "the rows run along the runway, however many flags stand abreast on each side" (
+  sides: (Abreast, Abreast),
+  step: Step,
+  spacing: Spacing,
+  lost: [u8; 2],
+  degrees: u16,
+  seed: u16,
+) {
+  norths =
+    List.filled_by(sides.0, i => F64(-i * step)) + List.filled_by(sides.1, i => F64(50 + i * step))
+  planted = jittered(three_pole_runway(20, F64(spacing), norths), F64(step) / 25.0, seed)
+  left = without(planted, lost.map(line => 3 + Int(line)))
+  expect_planted_rows(shuffled(drifted(left, 5e5, -1e6, F64(degrees)), seed), 20)
 }

@@ -93,3 +93,9 @@ pub fn cracked(markers: [Marker], edge: F64, north: F64) -> List<Marker> {
 pub fn without(markers: [Marker], lines: [Int]) -> List<Marker> {
   markers.filter(marker => not lines.has(marker.line))
 }
+
+pub fn shuffled(markers: [Marker], seed: Int) -> List<Marker> {
+  var rng = random.new(seed), order = copy markers
+  rng.shuffle(edit order)
+  order
+}
