@@ -1,6 +1,7 @@
 import vectors { vec2 }
 import ./runways {
-  add_marker, cracked, drifted, jittered, moved, nudged, runway, shuffled, three_pole_runway, without,
+  add_marker, cracked, drifted, jittered, moved, nudged, runway, shuffled, three_pole_runway,
+  without,
 }
 
 // Whether each marker is paired with its real self, or with nothing if it's really gone.

@@ -118,7 +118,7 @@ pub fn Layout.is_in_line(self, flag: Size, other: Size) -> Bool {
 fn Layout.straight_chains(self) -> List<List<Size>> {
   var chains = List<List<Size>>(), chains_through = List.filled(@points.size, List<Int>())
   for flag in @flags {
-    for neighbor in nearest_others(@points, flag, @flags, headings_to_try) {
+    for neighbor in @leads(flag) {
       if chains_through[flag].any(chain => chains_through[neighbor].has(chain)) { continue }
       for chain in @chains_from(flag, neighbor) {
         for member in chain { chains_through[member].push(chains.size) }
@@ -128,6 +128,22 @@ fn Layout.straight_chains(self) -> List<List<Size>> {
   }
 
   chains
+}
+
+// Returns the flags that a row may start toward. Where many stand abreast, the nearest are all in
+// one line across the runway, so the nearest off that line are tried too.
+fn Layout.leads(self, flag: Size) -> List<Size> {
+  nearest = nearest_others(@points, flag, @flags, headings_to_try)
+  line = @span([flag, nearest.first() else return []])
+  if not nearest.all(other => runs_along(line, @span([flag, other]))) { return nearest }
+  here = @points[flag]
+  aside = @flags.filter(other => other != flag and not runs_along(line, @points[other] - here))
+  nearest + geometry.nearest(@points, here, aside, headings_to_try)
+}
+
+// Whether a step is within about 27 degrees of a line, either way.
+fn runs_along(line: Vector, step: Vector) -> Bool {
+  2.0 * line.cross(step).abs() < line.dot(step).abs()
 }
 
 // A chain that starts at a slant can merge into a row, and keep that row's flags from starting one
@@ -160,12 +176,14 @@ fn Layout.extend(self, edit chain: List<Size>, first_step: Vector) {
     back = chain.get(chain.size - 1 - heading_steps)
     heading =
       (if back is some(flag) { end - @points[flag] } else { first_step }).normalize_or_zero()
+
+    // A chain that has just left close flags at a slant mustn't turn into a row with more room.
+    room = min(@clearances[last], @clearances[chain.get(chain.size - 2) else last])
     ahead = @flags.filter(flag => {
       step = @points[flag] - end
       (forward, sideways) = (heading.dot(step), heading.cross(step).abs())
       2.0 * sideways < forward <= max_gap
-        and sideways
-          <= corridor_in_clearances * @local_clearance(min(@clearances[last], @clearances[flag]))
+        and sideways <= corridor_in_clearances * @local_clearance(min(room, @clearances[flag]))
         and not is_member[flag]
     })
 
