@@ -7,7 +7,8 @@ import vectors { vec2 }
 import ./drift { Drift }
 import ./geometry { Vector, distance }
 import ./layout { Layout }
-import ./lists { median }
+import ./lists { indexes_where, median }
+import ./nearby { Nearby }
 import ./pairing { Pairing, Track }
 
 // The ellipse in which a marker is looked for. `along` and `across` are its radii in meters.
@@ -64,7 +65,7 @@ pub fn Forecast.of(pairing: Pairing, layout: Layout, poles: [Size]) -> Forecast 
 
   // One replanted pole can draw the flags near it onto their neighbors, and the rest then follow.
   // So the flags are also looked for without each pole that's out of step with the others.
-  sightings = sightings_in(pairing)
+  sightings = Sightings.of(pairing)
   for suspect in drift.suspects(pairing.tracks(poles)) {
     found = best.finds(layout, sightings)
     if count_in(found) == layout.flags.size { break }
@@ -73,7 +74,7 @@ pub fn Forecast.of(pairing: Pairing, layout: Layout, poles: [Size]) -> Forecast 
     finds = other.finds(layout, sightings)
     rest = pairing.tracks(others) + finds.filter_map(track => track)
     if drift.moved_alone(pairing.track(poles[suspect]), rest)
-        and is_better(finds, found, sightings.size) {
+        and is_better(finds, found, sightings.points.size) {
       best = other
     }
   }
@@ -82,9 +83,9 @@ pub fn Forecast.of(pairing: Pairing, layout: Layout, poles: [Size]) -> Forecast 
 }
 
 // Takes each flag to the sighting that's close to where it was expected, if there is one.
-fn Forecast.finds(self, layout: Layout, sightings: [Vector]) -> List<Track?> {
+fn Forecast.finds(self, layout: Layout, sightings: Sightings) -> List<Track?> {
   layout.flags.map(flag => {
-    @targets[flag].sighting_among(sightings).map(to => Track { from: layout.points[flag], to })
+    sightings.find(@targets[flag]).map(to => Track { from: layout.points[flag], to })
   })
 }
 
@@ -132,20 +133,24 @@ fn turned_with_rows(drift: Drift, earlier: Layout, later: Layout) -> Drift? {
   Drift { ..drift, turn: drift.turn.rotate(vec2(expected.dot(found), expected.cross(found))) }
 }
 
-// Returns where the later survey's flags stand.
-fn sightings_in(pairing: Pairing) -> List<Vector> {
-  pairing.after.filter(marker => marker.is_flag()).map(marker => marker.at.vector())
+// Where the later survey's flags stand.
+type Sightings { points: List<Vector>, nearby: Nearby }
+
+fn Sightings.of(pairing: Pairing) -> Sightings {
+  points = pairing.after.filter(marker => marker.is_flag()).map(marker => marker.at.vector())
+  Sightings { nearby: Nearby.of(points, indexes_where(points, _ => true)), points }
 }
 
-// Returns the nearest sighting that's close enough to be an anchor. This goes by distance, since a
-// long, thin target can favor a flag that's further away.
-fn Target.sighting_among(self, sightings: [Vector]) -> Vector? {
-  close = sightings.filter(point => @misfit(point) <= max_anchor_misfit)
-  close.min_by(point => distance(@center, point))
+// Returns the nearest one that's close enough to be an anchor. This goes by distance, since a long,
+// thin target can favor a flag that's further away.
+fn Sightings.find(self, target: Target) -> Vector? {
+  close = @nearby.around(target.center, max(target.along, target.across))
+    .filter(i => target.misfit(@points[i]) <= max_anchor_misfit)
+  @points[try close.min_by(i => (distance(target.center, @points[i]), i))]
 }
 
 fn Field.of(pairing: Pairing, layout: Layout, drift: Drift, poles: [Size]) -> Field {
-  sightings = sightings_in(pairing)
+  sightings = Sightings.of(pairing)
   var field = Field { layout, drift, poles: Set.of(poles), anchors: [], leftovers: Map() }
   var waiting = layout.flags.map(flag => Waiting { flag, gap: F64.infinity() })
   for pole in poles { field.add_anchor(pole, pairing.track(pole).to, edit waiting) }
@@ -153,7 +158,7 @@ fn Field.of(pairing: Pairing, layout: Layout, drift: Drift, poles: [Size]) -> Fi
   var not_found = List<Size>()
   while waiting.find_min_by(entry => entry.gap) is some(next) {
     flag = waiting.remove(next).flag
-    if field.target(flag).sighting_among(sightings) is some(found) {
+    if sightings.find(field.target(flag)) is some(found) {
       // The new anchor changes the forecast along its row, so those flags get another try.
       for other in not_found.filter(other => layout.is_in_line(other, flag)) {
         waiting.push(Waiting { flag: other, gap: F64.infinity() })

@@ -2,6 +2,7 @@
 // stand in rows. The later survey plays no part in this.
 import ./geometry { Vector, distance }
 import ./lists { indexes_where, median }
+import ./nearby { Nearby }
 import ./spacing
 import ./survey { Marker }
 
@@ -16,6 +17,7 @@ pub data Place { row: Size, position: Size }
 pub data Layout {
   points: List<Vector>,   // each marker's position
   flags: List<Size>,      // the indexes of the markers that aren't poles
+  nearby: Nearby,         // the same flags, to search by position
   clearances: List<F64>,  // each marker's distance to the nearest other flag
   usual_clearance: F64,   // their median: often the runway's width or spacing, whichever is less
   rows: List<Row>,
@@ -56,6 +58,7 @@ pub fn Layout.of(markers: [Marker]) -> Layout {
   var layout = Layout {
     points,
     flags,
+    nearby: Nearby.of(points, flags),
     clearances,
     usual_clearance: median(yardsticks.map(index => clearances[index])),
     rows: [],
@@ -179,7 +182,9 @@ fn Layout.extend(self, edit chain: List<Size>, first_step: Vector) {
 
     // A chain that has just left close flags at a slant mustn't turn into a row with more room.
     room = min(@clearances[last], @clearances[chain.get(chain.size - 2) else last])
-    ahead = @flags.filter(flag => {
+
+    // The widest step that's allowed is 1.12 times as long as it goes forward.
+    ahead = @nearby.around(end, 1.2 * max_gap).filter(flag => {
       step = @points[flag] - end
       (forward, sideways) = (heading.dot(step), heading.cross(step).abs())
       2.0 * sideways < forward <= max_gap
@@ -187,7 +192,7 @@ fn Layout.extend(self, edit chain: List<Size>, first_step: Vector) {
         and not is_member[flag]
     })
 
-    next = ahead.min_by(flag => distance(end, @points[flag])) else return
+    next = ahead.min_by(flag => (distance(end, @points[flag]), flag)) else return
     is_member[next] = true
     chain.push(next)
   }
