@@ -1139,3 +1139,31 @@ test "flags four abreast are paired if they slid 8 m, and ambiguous if 60 m" wit
       .starts_with("To check: 8 ambiguous")
   })
 }
+
+test "staggered rows are whole, and two lost flags are all that there is to check" with scenarios {
+  with_tool(() => {
+    poles = "1,-50,15\n2,1800,15\n3,900,400\n"
+    planted =
+      survey.parse("pole,east,north\n{poles}") + three_pole_runway(12, 150.0, [0.0, 30.0])[3..]
+    before = nudged(planted, 15, 27, 75.0, 0.0)
+    after = before[..15] + before[17..]
+    expect shown("brief", before, after) == """
+      To check: 2 missing
+
+      Overall movement
+        Drift     100.00 m toward 090.0 degrees (east)
+        Rotation  none
+
+      Missing markers
+        row 2 flag 1 (line 17)  expected at 175.00, 30.00
+        row 2 flag 2 (line 18)  expected at 325.00, 30.00
+
+      """
+    expect shown("report", before, after).contains("""
+      Rows
+        row 1  12 flags  running east from line 5 to line 16
+        row 2  12 flags  running east from line 17 to line 28
+
+      """)
+  })
+}
