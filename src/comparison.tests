@@ -421,3 +421,25 @@ test "a replanted flag counts in its piece, unless the length that slipped steps
   cuts = compared.zones.flat_map(zone => zone.links)
   expect compared.pieces_of(compared.layout.rows[0], cuts) == [[0, 1, 2, 3], [5, 6, 8]]
 }
+
+fn staggered_runway(spacing: F64, width: F64) -> List<Marker> {
+  nudged(three_pole_runway(12, spacing, [0.0, width]), 15, 27, spacing / 2.0, 0.0)
+}
+
+// The other row's flags stand halfway between the lost ones' places.
+test "flags that a staggered row lost are missing, and aren't a slide" {
+  (spacing, width) = each((150.0, 30.0), (100.0, 20.0), (150.0, 15.0))
+  before = staggered_runway(spacing, width)
+  first = each(3..25)
+  compared = compare(before, without(before, [first, first + 1, first + 2]))
+  expect is_truly_paired(compared) and ambiguous_rows(compared) == [false, false]
+}
+
+test "staggered rows that slid are paired up to a third of a spacing, and then ambiguous" {
+  before = staggered_runway(150.0, each(15.0, 30.0))
+  (end, rows) = each((15, [true, false]), (27, [true, true]))
+  way = each(-1.0, 1.0)
+  expect is_truly_paired(compare(before, nudged(before, 3, end, way * 48.0, 0.0)))
+  expect ambiguous_rows(compare(before, nudged(before, 3, end, way * each(52.0, 75.0, 98.0), 0.0)))
+    == rows
+}

@@ -1,4 +1,6 @@
-import ./runways { add_marker, drifted, jittered, runway, shuffled, three_pole_runway, without }
+import ./runways {
+  add_marker, drifted, jittered, nudged, runway, shuffled, three_pole_runway, without,
+}
 
 fn rows_of(markers: [Marker]) -> List<List<Size>> { Layout.of(markers).rows.map(row => row.flags) }
 
@@ -70,4 +72,25 @@ test "the rows run along the runway, however many flags stand abreast on each si
   planted = jittered(three_pole_runway(20, F64(spacing), norths), F64(step) / 25.0, seed)
   left = without(planted, lost.map(line => 3 + Int(line)))
   expect_planted_rows(shuffled(drifted(left, 5e5, -1e6, F64(degrees)), seed), 20)
+}
+
+type StaggeredSize = Int where 6 <= it <= 20
+type Stagger = Int where 20 <= it <= 80  // in hundredths of a spacing
+type Width = Int where 10 <= it <= 60    // so is this
+
+test "staggered rows are each found whole, if they're a tenth of a spacing apart or more" (
+  flags: StaggeredSize,
+  stagger: Stagger,
+  width: Width,
+  spacing: Spacing,
+  lost: u8,
+  degrees: u16,
+  seed: u16,
+) {
+  meters = F64(spacing) / 100.0
+  norths = List.filled_by(each(2, 3), row => F64(row * width) * meters)
+  opposite = three_pole_runway(flags, F64(spacing), norths)
+  planted = nudged(opposite, 3 + flags, 3 + 2 * flags, F64(stagger) * meters, 0.0)
+  left = without(jittered(planted, 0.3 * meters, seed), [3 + Int(lost) % 80])
+  expect_planted_rows(shuffled(drifted(left, 5e5, -1e6, F64(degrees)), seed), flags)
 }
