@@ -37,9 +37,12 @@ None. The owner's answers to the earlier ones are under "Settled by the owner".
 - A row is three or more flags in a nearly straight line. It carries on past three lost flags.
   If few other flags are near its end, it may carry on across a much longer gap, or to a lone flag.
   Longer rows get their flags first. Rows are numbered in the earlier file's order.
+- Two straight lines of flags are staggered rows if three flags of one have a flag of the other
+  nearer than their own next, and at least 10 degrees off their line. No row steps between them.
 - A flag is looked for within three quarters of a spacing along its row, and sideways about halfway
-  to the nearest other flag. One that's in no row is looked for within half the way to the nearest.
-  The reach is never under a meter. A flag that moved further is listed as missing and as new.
+  to the nearest other flag, but no more than three quarters of the way to a staggered row's line.
+  One that's in no row is looked for within half the way to the nearest. The reach is never under a
+  meter. A flag that moved further is listed as missing and as new.
 - The search starts from the poles' rotation. If the longest row's rotation is within 15 degrees of
   that, and finds at least three more flags, it's used instead.
 - With three or more poles, the search leaves out one that's over ten times as far from its place as

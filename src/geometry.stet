@@ -47,6 +47,11 @@ pub fn Point.vector(self) -> Vector { vec2(meters(@east), meters(@north)) }
 
 pub fn distance(a: Vector, b: Vector) -> F64 { (b - a).length() }
 
+// Whether a step is within about 27 degrees of a line, either way.
+pub fn runs_along(line: Vector, step: Vector) -> Bool {
+  2.0 * line.cross(step).abs() < line.dot(step).abs()
+}
+
 pub fn centroid(points: [Vector]) -> Vector {
   require not points.is_empty()
 

@@ -1,6 +1,7 @@
 // Works out how the earlier survey's flags are laid out: how far apart they are, and which of them
 // stand in rows. The later survey plays no part in this.
-import ./geometry { Vector, distance }
+import ./geometry { Vector, distance, runs_along }
+import ./lanes { Lane }
 import ./lists { indexes_where, median }
 import ./nearby { Nearby }
 import ./spacing
@@ -20,6 +21,7 @@ pub data Layout {
   nearby: Nearby,         // the same flags, to search by position
   clearances: List<F64>,  // each marker's distance to the nearest other flag
   usual_clearance: F64,   // their median: often the runway's width or spacing, whichever is less
+  lanes: List<Lane?>,     // set for a flag that has a staggered row beside it
   rows: List<Row>,
   places: List<Place?>,  // none for a pole, or for a flag that's in no row
 }
@@ -35,6 +37,13 @@ const max_gap_in_spacings = 4.5
 
 // How far a flag may be from a row's line and still belong to it, in local clearances.
 const corridor_in_clearances = 0.25
+
+// That's too wide to keep staggered rows apart, so those are found first, with a narrower corridor.
+const line_corridor_in_clearances = 0.05
+
+// A flag is looked for within half of its row's clearance, which has to stop short of a staggered
+// row's line.
+const max_clearance_in_widths = 1.5
 
 // A row's heading is taken over this many steps, so that one crooked flag doesn't lead it off.
 const heading_steps = 4
@@ -61,11 +70,12 @@ pub fn Layout.of(markers: [Marker]) -> Layout {
     nearby: Nearby.of(points, flags),
     clearances,
     usual_clearance: median(yardsticks.map(index => clearances[index])),
+    lanes: List.filled(markers.size, none),
     rows: [],
     places: List.filled(markers.size, none),
   }
 
-  layout.rows = layout.choose_rows(layout.straight_chains())
+  layout.find_rows()
   for number, row in layout.rows {
     for position, flag in row.flags {
       invariant layout.has_rows_placed(number)  // The earlier rows keep their places.
@@ -117,59 +127,73 @@ pub fn Layout.is_in_line(self, flag: Size, other: Size) -> Bool {
     and step.length() <= max_gap_in_spacings * row.usual_step
 }
 
-// Finds straight chains of flags in every direction. They overlap, and include diagonals.
-fn Layout.straight_chains(self) -> List<List<Size>> {
-  var chains = List<List<Size>>(), chains_through = List.filled(@points.size, List<Int>())
+// Sets the lanes and then the rows, which come out in the file's order.
+fn Layout.find_rows(edit self) {
+  var neighbors = List.filled(@points.size, List<Size>())
   for flag in @flags {
-    for neighbor in @leads(flag) {
-      if chains_through[flag].any(chain => chains_through[neighbor].has(chain)) { continue }
-      for chain in @chains_from(flag, neighbor) {
-        for member in chain { chains_through[member].push(chains.size) }
-        chains.push(chain)
-      }
+    neighbors[flag] = nearest_others(@points, flag, @flags, headings_to_try)
+  }
+
+  near = @flags.flat_map(flag => neighbors[flag].map(other => (flag, other)))
+  lines = @choose(@straight_chains(near, line_corridor_in_clearances))
+  @lanes = lanes.of(@points, lines, neighbors)
+
+  // The far starts come last, so that a slanting one can't keep a row from starting its own chain.
+  far = @flags.flat_map(flag => @off_line(flag, neighbors[flag]).map(other => (flag, other)))
+  chains = @choose(@straight_chains(near + far, corridor_in_clearances))
+  @rows = chains.map(chain => @row_of(chain)).sorted_by(row => row.flags[0])
+}
+
+// Where many flags stand abreast, a flag's nearest are all in one line across the runway. Then this
+// returns the nearest off that line, for a row to start toward.
+fn Layout.off_line(self, flag: Size, nearest: [Size]) -> List<Size> {
+  line = @span([flag, nearest.first() else return []])
+  if not nearest.all(other => runs_along(line, @span([flag, other]))) { return [] }
+  here = @points[flag]
+  aside = @flags.filter(other => other != flag and not runs_along(line, @points[other] - here))
+  geometry.nearest(@points, here, aside, headings_to_try)
+}
+
+// Finds straight chains, each from a flag toward another. They overlap, and include diagonals.
+fn Layout.straight_chains(self, starts: [(Size, Size)], corridor: F64) -> List<List<Size>> {
+  var chains = List<List<Size>>(), chains_through = List.filled(@points.size, List<Int>())
+  for (flag, neighbor) in starts {
+    if @changes_lane(flag, neighbor) { continue }
+    if chains_through[flag].any(chain => chains_through[neighbor].has(chain)) { continue }
+    for chain in @chains_from(flag, neighbor, corridor) {
+      for member in chain { chains_through[member].push(chains.size) }
+      chains.push(chain)
     }
   }
 
   chains
 }
 
-// Returns the flags that a row may start toward. Where many stand abreast, the nearest are all in
-// one line across the runway, so the nearest off that line are tried too.
-fn Layout.leads(self, flag: Size) -> List<Size> {
-  nearest = nearest_others(@points, flag, @flags, headings_to_try)
-  line = @span([flag, nearest.first() else return []])
-  if not nearest.all(other => runs_along(line, @span([flag, other]))) { return nearest }
-  here = @points[flag]
-  aside = @flags.filter(other => other != flag and not runs_along(line, @points[other] - here))
-  nearest + geometry.nearest(@points, here, aside, headings_to_try)
-}
-
-// Whether a step is within about 27 degrees of a line, either way.
-fn runs_along(line: Vector, step: Vector) -> Bool {
-  2.0 * line.cross(step).abs() < line.dot(step).abs()
-}
-
 // A chain that starts at a slant can merge into a row, and keep that row's flags from starting one
 // of their own. So if it has veered by its middle, another is started from there.
-fn Layout.chains_from(self, flag: Size, neighbor: Size) -> List<List<Size>> {
-  chain = @chain_from(flag, neighbor)
+fn Layout.chains_from(self, flag: Size, neighbor: Size, corridor: F64) -> List<List<Size>> {
+  chain = @chain_from(flag, neighbor, corridor)
   if chain.size < min_row_size { return [chain] }
   middle = chain[chain.size / 2 - 1..chain.size / 2 + 1]
   veer = @span([flag, neighbor]).normalize_or_zero().cross(@span(middle).normalize_or_zero())
-  if veer.abs() > max_veer_sine { [chain, @chain_from(middle[0], middle[1])] } else { [chain] }
+  if veer.abs() > max_veer_sine {
+    [chain, @chain_from(middle[0], middle[1], corridor)]
+  } else {
+    [chain]
+  }
 }
 
-fn Layout.chain_from(self, flag: Size, neighbor: Size) -> List<Size> {
+fn Layout.chain_from(self, flag: Size, neighbor: Size, corridor: F64) -> List<Size> {
   step = @points[neighbor] - @points[flag]
   var chain: List<Size> = [flag]
-  @extend(edit chain, step)
+  @extend(edit chain, step, corridor)
   chain.reverse()
-  @extend(edit chain, -step)
+  @extend(edit chain, -step, corridor)
   chain
 }
 
 // Adds flags to the end of a chain for as long as there's another straight ahead.
-fn Layout.extend(self, edit chain: List<Size>, first_step: Vector) {
+fn Layout.extend(self, edit chain: List<Size>, first_step: Vector, corridor: F64) {
   max_gap = max_gap_in_spacings * first_step.length()
   var is_member = List.filled(@points.size, false)
   for member in chain { is_member[member] = true }
@@ -188,8 +212,9 @@ fn Layout.extend(self, edit chain: List<Size>, first_step: Vector) {
       step = @points[flag] - end
       (forward, sideways) = (heading.dot(step), heading.cross(step).abs())
       2.0 * sideways < forward <= max_gap
-        and sideways <= corridor_in_clearances * @local_clearance(min(room, @clearances[flag]))
+        and sideways <= corridor * @local_clearance(min(room, @clearances[flag]))
         and not is_member[flag]
+        and not @changes_lane(last, flag)
     })
 
     next = ahead.min_by(flag => (distance(end, @points[flag]), flag)) else return
@@ -198,26 +223,40 @@ fn Layout.extend(self, edit chain: List<Size>, first_step: Vector) {
   }
 }
 
-// Lets the chains with the most flags take them first. Rows come out in the file's order, and each
-// starts at the end that's listed first.
-fn Layout.choose_rows(self, chains: [List<Size>]) -> List<Row> {
-  var rows = List<Row>(), is_taken = List.filled(@points.size, false)
+fn Layout.changes_lane(self, from: Size, to: Size) -> Bool {
+  [from, to].any(flag => @lanes[flag] is some(lane) and lane.is_left_by(@span([from, to])))
+}
+
+// Lets the chains with the most flags take them first. Each starts at the end that's listed first.
+fn Layout.choose(self, chains: [List<Size>]) -> List<List<Size>> {
+  var chosen = List<List<Size>>(), is_taken = List.filled(@points.size, false)
   for chain in chains.sorted_by(chain => (-chain.size, @span(chain).length())) {
     var flags = chain.filter(flag => not is_taken[flag])
     if flags.size < min_row_size { continue }
     if flags[0] > flags[flags.size - 1] { flags.reverse() }
     for flag in flags { is_taken[flag] = true }
-    steps = List.filled_by(flags.size - 1, first => @span(flags[first..first + 2]).length())
-    rows.push(Row {
-      flags,
-      direction: @span(flags).normalize_or_zero(),
-      usual_step: median(steps),
-      spacing: spacing.of_steps(steps),
-      clearance: @local_clearance(median(flags.map(flag => @clearances[flag]))),
-    })
+    chosen.push(flags)
   }
 
-  rows.sorted_by(row => row.flags[0])
+  chosen
+}
+
+fn Layout.row_of(self, flags: [Size]) -> Row {
+  steps = List.filled_by(flags.size - 1, first => @span(flags[first..first + 2]).length())
+  Row {
+    flags: copy flags,
+    direction: @span(flags).normalize_or_zero(),
+    usual_step: median(steps),
+    spacing: spacing.of_steps(steps),
+    clearance: @row_clearance(flags),
+  }
+}
+
+fn Layout.row_clearance(self, flags: [Size]) -> F64 {
+  usual = @local_clearance(median(flags.map(flag => @clearances[flag])))
+  median(flags.map(flag => {
+    @lanes[flag].map(lane => min(max_clearance_in_widths * lane.width, usual)) else usual
+  }))
 }
 
 // Close flags, as at a threshold, can outnumber the runway's own and set the usual clearance. So
