@@ -65,6 +65,18 @@ verdict, *sections = run("--show", "brief").split("\n\n")
 assert verdict == "To check: 2 beyond the poles, 2 strained, 3 slipped", verdict
 assert len(sections) == 4 and all(section in report for section in sections)
 
+# Flags stand four abreast, or in two staggered rows, and pole 1 is replanted a runway's width away.
+abreast = [("", 120 * i, y) for y in (-15, -10, -5, 0, 50, 55, 60, 65) for i in range(500)]
+staggered = [("", 150 * i + x, y) for x, y in ((0, 0), (75, 30)) for i in range(FLAGS_PER_ROW)]
+for flags, rows, width in ((abreast, 8, 50), (staggered, 2, 30)):
+    others = [("2", flags[-1][1] + 50, 25), ("3", 660, 300)] + flags
+    save("before.csv", [("1", -50, 25)] + others)
+    save("after.csv", [carried(*marker) for marker in [("1", -50, 25 + width)] + others])
+    pairs = list(csv.DictReader(run("--show", "pairs").splitlines()))
+    for pair in pairs:
+        assert (pair["status"], pair["after_line"]) == ("paired", pair["before_line"]), pair
+    assert len({pair["row"] for pair in pairs[3:]}) == rows
+
 # There are 50 million exchanges to try here, so a new fit for each would never finish.
 poles = [(i, 50 * (i // 50), 50 * (i % 50)) for i in range(10_000)]
 save("before.csv", poles)
