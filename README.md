@@ -68,8 +68,8 @@ With no entries, it reads `All clear`.
 | Unusual strain | `strained` | a stretch of one or more lengths |
 | Sideways slip | `slipped` | a length, or a slip between two rows |
 
-The first two are kept because damage there could go unseen. So a runway with flags beyond its poles
-is never `All clear`.
+The first two are kept because damage there could go unseen. So a runway whose rows go beyond its
+poles is never `All clear`.
 
 ## Poles
 
@@ -83,6 +83,10 @@ code is 1, and the message names each one that does. The mistake may be in eithe
 is ever corrected.
 
     iceflags: the surveys look mixed up: check east and north, or poles 1 and 2
+
+**One replanted pole of three or more doesn't mislead the pairing,** if nothing else moved. It shows
+as strain and slip, or as out of line if it's astray. If it moved along a row by two thirds of a
+spacing or more, that row may be called ambiguous, since a rift would look the same.
 
 **Flags with no pole beyond them are listed,** since a wide rift there can look like lost flags and
 new ones. Positions are taken in the earlier survey, along the line from a row's first flag to its
@@ -140,7 +144,7 @@ are judged in each piece as if it were a row.
 These hold for any two surveys that are accepted. They start from the markers that were read, the
 rows that were found and the place where each flag was expected, and end before anything is printed.
 All of those steps are only tested, and so is giving each flag the right partner. So a proved length
-can still be between wrongly paired flags. [REVIEWS.md](REVIEWS.md) has such cases.
+can still be between wrongly paired flags. [Limits](#limits) has such cases.
 
 Pairing:
 
@@ -170,8 +174,8 @@ Warnings:
 
 - A row should be ambiguous if sliding it by one flag fits about equally well. One case of that is
   proved: three consecutive flags are all paired, and each is at most twice as far from the next
-  one's expected place as from its own. The rest is only tested: a slide that leaves one of the
-  three missing, a whole row's slide, and a jump at a wide rift.
+  one's expected place as from its own. The rest is only tested: three that slid and weren't
+  all paired, or that end the row, a whole row's slide, and a jump at a wide rift.
 - When a row is ambiguous because it could be slid, the distance given for the slide is at most
   twice the one as paired, before rounding. That those two distances are right is only tested.
 - The flags of a row that are found to be beyond the poles are exactly those more than 10 m before
@@ -184,30 +188,72 @@ Warnings:
 ## What's only tested
 
 Refusing mixed-up surveys and never one that was only shifted and rotated, the drift, finding the
-rows and their spacing, choosing each flag's partner, flags out of line (also beside a crack),
-reading the files and wording the output. The tests use made-up runways whose true pairs are known,
-with stretch, shear, bends, noise, cracks, slips, rifts, gaps, bars of close flags, and lost and
-replanted flags. The search for mix-ups, the matcher, the choice of neighbors, the slips and their
+rows and their spacing, choosing each flag's partner (also with a replanted pole), flags out of line
+(also beside a crack), telling a bend from replanting, reading the files and wording the output. The
+tests use made-up runways whose true pairs are known, with stretch, shear, bends, noise, cracks,
+slips, slides, rifts, gaps, bars of close flags, flags abreast, staggered rows, and lost and
+replanted markers. The search for mix-ups, the matcher, the choice of neighbors, the slips and their
 entries are also compared with brute force, the report and the tables with the findings, and the
 brief with the report. It hasn't been tried on a real survey.
 
 ## Limits
 
-- A mix-up can go unnoticed with only two poles, or with poles nearly in a line. So can two mix-ups
-  at once, since only single exchanges are tried.
+The surveys:
+
+- A survey must be saved as UTF-8.
+- Latitude and longitude aren't always refused, and can be `All clear` despite a rift.
+- A lone `"` in another column, such as a ditto mark, starts a quoted cell. The markers from the
+  next line to the next such mark are dropped with no message.
+- A mix-up can go unnoticed with only two poles, or with poles nearly in a line, and be `All clear`
+  with a large rotation. So can two mix-ups at once, since only single exchanges are tried.
+- The time grows faster than the number of markers, most of all if many flags have a second one
+  close beside them.
+
+Finding the rows, which you can check under "Rows" in the report:
+
+- The lines with the most flags are the rows. So rows run across a runway that has as many flags
+  abreast as along it. Flags in clusters, or abreast at a slant, can also be put in the wrong rows.
+- Staggered rows that are less than about a tenth of a spacing apart can be taken for one row that
+  zigzags. Ones that curve, are crookedly planted or overlap by only a few flags can be cut up.
+- A flag that's in no row is never listed as beyond the poles.
+
+Pairing:
+
 - Rows that move sideways by over half the distance between them, and flags a meter or two apart,
   can be wrongly paired.
-- Numbering the flags beside a rift that's near most of the poles may not settle the row.
-- A crack that cuts off only a row's last one or two flags can read as replanted flags.
+- Flags that slid over two thirds of a spacing can be taken for their neighbors, and measured so,
+  with one flag missing and one new.
+- A replanted pole can still give flags the wrong partners if there are only two poles, or if other
+  markers moved by over a tenth as much.
+- A wide rift can make the pole beyond it astray. It's then listed as replanted, and the rift may
+  show only as missing and new flags.
+- If a row slid by a half to two thirds of a spacing, its two distances can be given the wrong way
+  around, and the flag to number can be one that's listed as missing. Any of the slid flags will do.
+- Numbering a flag may not settle its row, at a rift or a slide, if it's so near most of the poles
+  that it counts as astray. And settling one row can put the next in doubt, so number a flag in each.
+
+Bends, replanting and slip:
+
+- Where a bend and replanting can't be told apart, it's taken for a bend, and measured. So a
+  replanted flag can show as a bend or as strain if its neighbors moved the same way, if it's near
+  the end of a row that bends there, or if its row is short and also moved against the poles.
+- Flags are judged against the rest of their row. So one or two can still be called replanted at
+  a sharp corner of a bend, or where the row's end cuts off all but those of a bend.
+- Bends are given from the line that most of the row follows. In a short row, flags that stood still
+  can be listed as the bend, and ones that moved can be left out.
+- A crack that cuts off only a row's last one or two flags can read as replanted flags. So can a
+  slab between two cracks with one or two flags of each row on it, and then no strain is listed.
 - Slip that's spread over several spacings can go unseen, or read as a bend.
+- A length between two poles has no references, so numbering the flags beside a crack can hide its
+  slip.
 - If a row's first or last length slips, the other lengths at its end flag have no other reference
   there. They can be listed too, as slipping the opposite way.
 - Replanting is judged against a whole row's line, which a crack can tilt. So in such a row, a
   replanted flag's distance can be understated, and one that moved less than the crack did can read
   as slip or a bend. One that lands on the line of the crack's other side can be taken for sound,
   and its neighbor for replanted.
-- Two replanted flags that happen to line up with a third can read as a crack.
-- A survey must be saved as UTF-8.
+- Two replanted flags that happen to line up with a third can read as a crack. Whether they do can
+  depend on which end of the row is listed first.
 
 Across a rift of up to two spacings, with poles off both ends of the row, the tests find no flag
 taken for another unless its row is ambiguous. Where a row has no pole close beyond the rift, that
