@@ -230,7 +230,7 @@ Pairing:
 - If a row slid by a half to two thirds of a spacing, its two distances can be given the wrong way
   around, and the flag to number can be one that's listed as missing. Any of the slid flags will do.
 - Numbering a flag may not settle its row, at a rift or a slide, if it's so near most of the poles
-  that it counts as astray. And settling one row can put the next in doubt, so number a flag in each.
+  that it counts as astray. Settling one row can put the next in doubt, so number a flag in each.
 
 Bends, replanting and slip:
 
