@@ -2,22 +2,43 @@
 import vectors { vec2 }
 import server/scenarios { CommandResult, run_command }
 import ./geometry { meters }
-import ./runways { bent, drifted, moved, nudged, three_pole_runway }
+import ./runways {
+  add_marker, bent, corner_runway, cracked, drifted, flags_at, joined, moved, nudged, poles_at,
+  rifted, row_of, three_pole_runway, without,
+}
 
-// Runs the command on two surveys, which are given without their header.
-fn run_on(before: Str, after: Str, options: Str = "") -> CommandResult {
-  scenarios.write_file("a.csv", "pole,east,north\n{before}")
-  scenarios.write_file("b.csv", "pole,east,north\n{after}")
+// Saves two surveys as a.csv and b.csv, and runs the command on them.
+fn run_on(before: [Marker], after: [Marker], options: Str = "") -> CommandResult {
+  scenarios.write_file("a.csv", file_of(before))
+  scenarios.write_file("b.csv", file_of(after))
   run_command("a.csv b.csv {options}")
+}
+
+// Returns what's printed by a run that has to succeed.
+fn shown(before: [Marker], after: [Marker], options: Str = "") -> Text {
+  ran = run_on(before, after, options)
+  expect ran.exit_code == 0 and ran.stderr.is_empty()
+  ran.stdout
+}
+
+// The header is line 1, so the marker at index 0 is on line 2.
+fn file_of(markers: [Marker]) -> Text {
+  lines = markers.map(marker => {
+    pole = marker.pole.map(number => "{number}") else ""
+    "{pole},{meters(marker.at.east)},{meters(marker.at.north)}\n"
+  })
+
+  "pole,east,north\n{lines.join("")}"
 }
 
 fn with_tool(scene: fn()) { scenarios.run(main, autostart: false, scene) }
 
 test "reports the movement, the rows, and what's missing and new" with scenarios {
   with_tool(() => {
-    before = "1,-100,0\n2,100,0\n,-50,0\n,0,0\n,50,0\n"
-    after = ",30,-10\n2,30,-60\n1,30,140\n,30,90\n7,0,0\n"
-    expect run_on(before, after).stdout == """
+    before = poles_at([(-100.0, 0.0), (100.0, 0.0)]) + drifted(row_of(3, 50.0), -50.0)
+    var after = drifted([4, 1, 0, 2].map(i => before[i]), 30.0, 40.0, -90.0)
+    add_marker(edit after, 0.0, 0.0, 7)
+    expect shown(before, after) == """
       Overall movement
         Drift     50.00 m toward 036.9 degrees (north-east)
         Rotation  90.000 degrees clockwise
@@ -52,30 +73,34 @@ test "reports the movement, the rows, and what's missing and new" with scenarios
   })
 }
 
+// Two poles to the north, and then a row of flags that are 50 m apart.
+fn row_below_poles(flags: Int = 3) -> List<Marker> {
+  joined([poles_at([(0.0, 60.0), (200.0, 60.0)]), row_of(flags, 50.0)])
+}
+
+// Returns those two poles, and flags at these distances east on that row's line.
+fn row_found_at(easts: [F64]) -> List<Marker> {
+  row_below_poles(0) + flags_at(easts.map(east => (east, 0.0)))
+}
+
 test "an ambiguous row is reported, and so is the doubt about what's missing" with scenarios {
   with_tool(() => {
-    poles = "1,0,60\n2,200,60\n"
-    output = run_on("{poles},0,0\n,50,0\n,100,0\n", "{poles},76,0\n,126,0\n,176,0\n,26,0\n").stdout
+    output = shown(row_below_poles(), row_found_at([76.0, 126.0, 176.0, 26.0]))
     expect output.contains("""
       Ambiguous rows
         row 1  flags are 26.00 m from their expected places as paired, and 24.00 m if slid by one
                not measured; to settle it, number one of flags 1 to 2 in both surveys
 
       """)
-    expect run_on("{poles},0,0\n,50,0\n,100,0\n", "{poles},74,0\n,124,0\n").stdout
+    expect shown(row_below_poles(), row_found_at([74.0, 124.0]))
       .contains("row 1 flag 1 (line 4)  expected at 0.00, 0.00  uncertain: its row is ambiguous\n")
   })
 }
 
-// A row of eight flags with a pole off each end, after a rift at east 210 has opened this far.
-fn rifted_row(meters: Int) -> Text {
-  flags = List.filled_by(8, flag => ",{flag * 60 + if flag >= 4 { meters } else { 0 }},0\n")
-  "1,-40,-25\n2,{460 + meters},-25\n" + flags.join("")
-}
-
 test "a row that crosses a wide rift is ambiguous, and the rift is still listed" with scenarios {
   with_tool(() => {
-    output = run_on(rifted_row(0), rifted_row(45)).stdout
+    before = poles_at([(-40.0, -25.0), (460.0, -25.0)]) + row_of(8)
+    output = shown(before, rifted(before, 210, 45))
     expect output.contains("""
       Ambiguous rows
         row 1  its movement jumps by 60.00 m from row 1 flag 8 (line 11) to pole 2 (line 3)
@@ -89,21 +114,27 @@ test "a row that crosses a wide rift is ambiguous, and the rift is still listed"
 
 test "a flag is out of line if it moved further than --offset" with scenarios {
   with_tool(() => {
-    before = "1,0,60\n2,200,60\n,0,0\n,50,0\n,100,0\n"
-    after = before.replace(",50,0", ",50,-2")
-    expect run_on(before, after).stdout.contains(
+    before = row_below_poles()
+    after = bent(before, 3, [-2.0])
+    expect shown(before, after).contains(
       "Out of line\n  row 1 flag 2 (line 5)  2.00 m south  at 50.00, -2.00  probably replanted\n"
     )
-    expect run_on(before, after, "--offset 2.5").stdout.contains("Out of line: none\n")
+    expect shown(before, after, "--offset 2.5").contains("Out of line: none\n")
     expect run_on(before, after, "--offset 0").exit_code == 2
   })
 }
 
+// Pole 1, three flags at these distances east and pole 2, all in one line. Each pole is 50 m out.
+fn row_between_poles(easts: [F64; 3]) -> List<Marker> {
+  poles = poles_at([(easts[0] - 50.0, 0.0), (easts[2] + 50.0, 0.0)])
+  poles[..1] + flags_at(easts.map(east => (east, 0.0))) + poles[1..]
+}
+
 test "strain is unusual if it's over --strain and --noise together" with scenarios {
   with_tool(() => {
-    before = "1,-50,0\n,0,0\n,50,0\n,100,0\n2,150,0\n"
-    after = "1,-50,0\n,0,0\n,49.7,0\n,99,0\n2,149,0\n"
-    expect run_on(before, after).stdout.ends_with("""
+    before = row_between_poles([0.0, 50.0, 100.0])
+    after = row_between_poles([0.0, 49.7, 99.0])
+    expect shown(before, after).ends_with("""
       Unusual strain
         row 1 flag 1 (line 3) to row 1 flag 3 (line 5)
           squeezed 1.00 m in 100.00 m (-1.00%), most just after row 1 flag 2 (line 4) (-1.40%)
@@ -112,8 +143,8 @@ test "strain is unusual if it's over --strain and --noise together" with scenari
       Sideways slip: none
 
       """)
-    expect run_on(before, after, "--strain 1 --noise 0.199").stdout.contains("squeezed 0.70 m")
-    expect run_on(before, after, "--strain 1 --noise 0.2").stdout
+    expect shown(before, after, "--strain 1 --noise 0.199").contains("squeezed 0.70 m")
+    expect shown(before, after, "--strain 1 --noise 0.2")
       .ends_with("strain: none\n\nSideways slip: none\n")
     expect run_on(before, after, "--noise 0").exit_code == 2
   })
@@ -121,9 +152,9 @@ test "strain is unusual if it's over --strain and --noise together" with scenari
 
 test "--show pairs accounts for every marker" with scenarios {
   with_tool(() => {
-    before = "1,0,60\n2,200,60\n,0,0\n,50,0\n,100,0\n,150,0\n"
-    after = "1,10,60\n2,210,60\n,10,0\n,60,-2\n,110,0\n,500,500\n"
-    expect run_on(before, after, "--show pairs").stdout == pairs_header + """
+    before = row_below_poles(4)
+    after = drifted(bent(before[..5], 3, [-2.0]), 10.0) + flags_at([(500.0, 500.0)])
+    expect shown(before, after, "--show pairs") == pairs_header + """
       paired,1,,,2,0.000,60.000,2,10.000,60.000,0.000,0.000
       paired,2,,,3,200.000,60.000,3,210.000,60.000,0.000,0.000
       paired,,1,1,4,0.000,0.000,4,10.000,0.000,0.000,0.000
@@ -141,21 +172,20 @@ const pairs_header = "status,pole,row,flag,before_line,before_east,before_north,
 
 test "--show pairs marks what's in doubt" with scenarios {
   with_tool(() => {
-    poles = "1,0,60\n2,200,60\n"
-    before = "{poles},0,0\n,50,0\n,100,0\n"
-    expect run_on(before, "{poles},74,0\n,124,0\n", "--show pairs").stdout.contains(
+    before = row_below_poles()
+    expect shown(before, row_found_at([74.0, 124.0]), "--show pairs").contains(
       "\nmaybe missing,,1,1,4,0.000,0.000,,,,,\nambiguous,,1,2,5,50.000,0.000,4,74.000,0.000,,\n"
     )
-    expect run_on(before, "{poles},24,0\n,74,0\n,124,0\n,-26,0\n", "--show pairs").stdout
+    expect shown(before, row_found_at([24.0, 74.0, 124.0, -26.0]), "--show pairs")
       .ends_with("\nmaybe new,,,,,,,7,-26.000,0.000,,\n")
   })
 }
 
 test "--show lengths has every length that was measured" with scenarios {
   with_tool(() => {
-    before = "1,-50,0\n,0,0\n,50,0\n,100,0\n2,150,0\n"
-    after = "1,-50,0\n,0,0\n,49.9,0\n,99,0\n2,149,0\n"
-    expect run_on(before, after, "--show lengths").stdout == """
+    before = row_between_poles([0.0, 50.0, 100.0])
+    after = row_between_poles([0.0, 49.9, 99.0])
+    expect shown(before, after, "--show lengths") == """
       from_line,to_line,row,before,after,change,percent,unusual,slip,slipped
       3,4,1,50.000,49.900,-0.100,-0.200,no,0.000,no
       4,5,1,50.000,49.100,-0.900,-1.800,yes,0.000,no
@@ -168,7 +198,10 @@ test "--show lengths has every length that was measured" with scenarios {
 
 test "one shared pole isn't enough" with scenarios {
   with_tool(() => {
-    expect run_on("1,0,0\n2,9,0\n", "1,0,0\n3,9,0\n") == CommandResult {
+    before = poles_at([(0.0, 0.0), (9.0, 0.0)])
+    var after = copy before
+    after[1].pole = 3
+    expect run_on(before, after) == CommandResult {
       exit_code: 1,
       stderr: "iceflags: at least two numbered poles must be in both surveys\n",
     }
@@ -177,7 +210,8 @@ test "one shared pole isn't enough" with scenarios {
 
 test "a mistake in a survey is reported with its file and line" with scenarios {
   with_tool(() => {
-    expect run_on("1,0,0\n", "1,0,0\n1,5,5\n") == CommandResult {
+    before = poles_at([(0.0, 0.0)])
+    expect run_on(before, before + poles_at([(5.0, 5.0)])) == CommandResult {
       exit_code: 1,
       stderr: "iceflags: b.csv: line 3: this pole's number is already used on line 2\n",
     }
@@ -205,43 +239,33 @@ test "the example gives its report" with scenarios {
   })
 }
 
-// Eight flags, 60 m apart, that run east from this spot.
-fn flags_east(east: Int, north: Int) -> Text {
-  List.filled_by(8, flag => ",{east + flag * 60},{north}\n").join("")
-}
-
-fn flags_north(east: Int, north: Int) -> Text {
-  List.filled_by(8, flag => ",{east},{north + flag * 60}\n").join("")
-}
-
-fn runway_with_corner_poles() -> Text {
-  flags_east(0, 0) + flags_east(0, 60) + "1,-40,-25\n2,-40,85\n3,460,-25\n4,460,85\n"
-}
-
 fn mixed_up(to_check: Str) -> CommandResult {
   CommandResult { exit_code: 1, stderr: "iceflags: the surveys look mixed up: check {to_check}\n" }
 }
 
 test "a survey with east and north exchanged is refused, whatever is to be shown" with scenarios {
   with_tool(() => {
-    after =
-      flags_north(50, 100) + flags_north(110, 100) + "1,25,60\n2,135,60\n3,25,560\n4,135,560\n"
+    after = moved(drifted(corner_runway(), 100.0, 50.0), at => vec2(at.y, at.x))
     for options in ["", "--show brief", "--show pairs", "--show lengths"] {
-      expect run_on(runway_with_corner_poles(), after, options) == mixed_up("east and north")
+      expect run_on(corner_runway(), after, options) == mixed_up("east and north")
     }
+  })
+}
+
+// Returns the corner runway after it has drifted, with two of its poles' numbers exchanged.
+fn with_poles_exchanged(a: u64, b: u64) -> List<Marker> {
+  drifted(corner_runway(), 100.0, 50.0).map(marker => Marker {
+    ..marker,
+    pole: if marker.pole == a { b } else if marker.pole == b { a } else { marker.pole },
   })
 }
 
 test "a survey with two poles' numbers exchanged is refused" with scenarios {
   with_tool(() => {
-    before = runway_with_corner_poles()
-    flags = flags_east(100, 50) + flags_east(100, 110)
-    expect run_on(before, flags + "2,60,25\n1,60,135\n3,560,25\n4,560,135\n")
-      == mixed_up("poles 1 and 2")
-    expect run_on(before, flags + "3,60,25\n2,60,135\n1,560,25\n4,560,135\n")
-      == mixed_up("poles 1 and 3")
-    expect run_on(before, flags + "3,60,25\n2,60,135\n1,560,25\n4,560,135\n", "--show brief")
-      == mixed_up("poles 1 and 3")
+    before = corner_runway()
+    expect run_on(before, with_poles_exchanged(1, 2)) == mixed_up("poles 1 and 2")
+    expect run_on(before, with_poles_exchanged(1, 3)) == mixed_up("poles 1 and 3")
+    expect run_on(before, with_poles_exchanged(1, 3), "--show brief") == mixed_up("poles 1 and 3")
   })
 }
 
@@ -256,11 +280,9 @@ test "the example is refused if east and north are exchanged in a header" with s
 
 test "a runway that turned by a right angle isn't mixed up" with scenarios {
   with_tool(() => {
-    before = runway_with_corner_poles()
-    after = flags_north(1000, 500)
-      + flags_north(940, 500)
-      + "1,1025,460\n2,915,460\n3,1025,960\n4,915,960\n"
-    stdout = """
+    before = corner_runway()
+    after = drifted(before, 1000.0, 500.0, 90.0)
+    expect shown(before, after) == """
       Overall movement
         Drift     1019.80 m toward 048.2 degrees (north-east)
         Rotation  90.000 degrees counterclockwise
@@ -291,15 +313,14 @@ test "a runway that turned by a right angle isn't mixed up" with scenarios {
       Sideways slip: none
 
       """
-    expect run_on(before, after) == CommandResult { exit_code: 0, stdout }
   })
 }
 
 test "nor is one whose middle pole moved a meter, across the line of the others" with scenarios {
   with_tool(() => {
-    before = flags_east(0, 0) + "1,-40,-50\n2,210,-49.5\n3,460,-50\n"
-    after = flags_east(100, 50) + "1,60,0\n2,310,-0.5\n3,560,0\n"
-    stdout = """
+    before = row_of(8) + poles_at([(-40.0, -50.0), (210.0, -49.5), (460.0, -50.0)])
+    after = drifted(bent(before, 9, [-1.0]), 100.0, 50.0)
+    expect shown(before, after) == """
       Overall movement
         Drift     111.76 m toward 063.5 degrees (north-east)
         Rotation  none
@@ -341,17 +362,15 @@ test "nor is one whose middle pole moved a meter, across the line of the others"
           from 340.00, 50.00 to 310.00, -0.50
 
       """
-    expect run_on(before, after) == CommandResult { exit_code: 0, stdout }
   })
 }
 
 test "with all the poles at one end, every flag is listed as beyond them" with scenarios {
   with_tool(() => {
-    poles = "1,-40,-25\n2,-40,85\n3,-120,30\n"
-    before = flags_east(0, 0) + flags_east(0, 60) + poles
-    rifted = [0, 60, 120, 180, 300, 360, 420, 480]
-    after = [0, 60].flat_map(north => rifted.map(east => ",{east},{north}\n")).join("") + poles
-    stdout = """
+    poles = poles_at([(-40.0, -25.0), (-40.0, 85.0), (-120.0, 30.0)])
+    before = row_of(8) + row_of(8, north: 60.0) + poles
+    after = rifted(before, 210, 60)
+    expect shown(before, after) == """
       Overall movement
         Drift     none
         Rotation  none
@@ -390,15 +409,14 @@ test "with all the poles at one end, every flag is listed as beyond them" with s
       Sideways slip: none
 
       """
-    expect run_on(before, after) == CommandResult { exit_code: 0, stdout }
   })
 }
 
 test "each end that's beyond the poles has a line, and a lost pole doesn't count" with scenarios {
   with_tool(() => {
-    before = flags_east(0, 0) + "1,69,-30\n2,349,-30\n3,460,-30\n"
-    after = flags_east(100, 50) + "1,169,20\n2,449,20\n"
-    stdout = """
+    before = row_of(8) + poles_at([(69.0, -30.0), (349.0, -30.0), (460.0, -30.0)])
+    after = drifted(before[..10], 100.0, 50.0)
+    expect shown(before, after) == """
       Overall movement
         Drift     111.80 m toward 063.4 degrees (north-east)
         Rotation  none
@@ -433,22 +451,18 @@ test "each end that's beyond the poles has a line, and a lost pole doesn't count
       Sideways slip: none
 
       """
-    expect run_on(before, after) == CommandResult { exit_code: 0, stdout }
   })
 }
 
-// Flags that run east, 60 m apart. Each is north of the line by one of `norths`.
-fn flags_at(east: Int, norths: [F64]) -> Text {
-  List.filled_by(norths.size, flag => ",{east + flag * 60},{norths[flag]}\n").join("")
+fn long_row_with_end_poles() -> List<Marker> {
+  joined([row_of(12), poles_at([(-40.0, 7.0), (700.0, 7.0)])])
 }
-
-fn long_row_with_end_poles() -> Text { flags_at(0, [0.0; 12]) + "1,-40,7\n2,700,7\n" }
 
 // The runway has turned right around. Flag 3 was replanted, and flag 7 was lost beside a crack.
 test "--show lengths has each length's slip" with scenarios {
   with_tool(() => {
-    after = ",900,450\n,840,450\n,780,447\n,720,450\n,660,450\n,600,450\n"
-      + ",480,450.9\n,420,450.9\n,360,450.9\n,300,450.9\n,240,450.9\n1,940,443\n2,200,443.9\n"
+    damaged = bent(cracked(long_row_with_end_poles(), 330.0, -0.9), 2, [3.0])
+    after = drifted(without(damaged, [6]), 900.0, 450.0, 180.0)
     stdout = """
       from_line,to_line,row,before,after,change,percent,unusual,slip,slipped
       2,3,1,60.000,60.000,0.000,0.000,no,0.000,no
@@ -464,24 +478,23 @@ test "--show lengths has each length's slip" with scenarios {
       13,15,,40.607,40.607,0.000,0.000,no,0.000,no
 
       """
-    expect run_on(long_row_with_end_poles(), after, "--show lengths")
-      == CommandResult { exit_code: 0, stdout }
-    expect run_on(long_row_with_end_poles(), after, "--show lengths --slip 0.9").stdout
+    expect shown(long_row_with_end_poles(), after, "--show lengths") == stdout
+    expect shown(long_row_with_end_poles(), after, "--show lengths --slip 0.9")
       == stdout.replace("-0.900,yes", "-0.900,no")
   })
 }
 
 test "a length with no references has a blank slip" with scenarios {
   with_tool(() => {
-    poles = "1,0,0\n2,50,0\n"
-    expect run_on(poles, poles, "--show lengths").stdout
+    poles = poles_at([(0.0, 0.0), (50.0, 0.0)])
+    expect shown(poles, poles, "--show lengths")
       .ends_with("slipped\n2,3,,50.000,50.000,0.000,0.000,no,,no\n")
   })
 }
 
 test "--slip is refused as --offset is" with scenarios {
   with_tool(() => {
-    survey = runway_with_corner_poles()
+    survey = corner_runway()
     expect run_on(survey, survey, "--slip 0").stderr.contains("more than 0")
     for meters in ["0", "-1", "0.0001", "far"] {
       stderr = run_on(survey, survey, "--offset {meters}").stderr.replace("--offset", "--slip")
@@ -490,17 +503,10 @@ test "--slip is refused as --offset is" with scenarios {
   })
 }
 
-// A row of this many flags, whose later half is further north than the rest.
-fn cracked_row(flags: Int, north: F64, north_beyond: F64) -> Text {
-  flags_at(100, List.filled(flags / 2, north) + List.filled(flags / 2, north_beyond))
-}
-
 test "a crack that slipped across the runway is listed in each row" with scenarios {
   with_tool(() => {
-    after = cracked_row(8, 50.0, 51.8)
-      + cracked_row(8, 110.0, 111.8)
-      + "1,60,25\n2,60,135\n3,560,26.8\n4,560,136.8\n"
-    stdout = """
+    after = drifted(cracked(corner_runway(), 210.0, 1.8), 100.0, 50.0)
+    expect shown(corner_runway(), after) == """
       Overall movement
         Drift     112.21 m toward 063.0 degrees (north-east)
         Rotation  0.260 degrees counterclockwise
@@ -537,15 +543,18 @@ test "a crack that slipped across the runway is listed in each row" with scenari
           from 280.00, 110.00 to 340.00, 111.80
 
       """
-    expect run_on(runway_with_corner_poles(), after) == CommandResult { exit_code: 0, stdout }
   })
+}
+
+// Returns the corner runway after row 2 and the poles beside it slid 2.4 m east.
+fn with_row_slid_past() -> List<Marker> {
+  moved(corner_runway(), at => if at.y > 30.0 { at + vec2(2.4, 0.0) } else { at })
 }
 
 test "a row that slid past the other is one entry" with scenarios {
   with_tool(() => {
-    slid = List.filled_by(8, flag => ",{102 + flag * 60}.4,110\n").join("")
-    after = flags_east(100, 50) + slid + "1,60,25\n2,62.4,135\n3,560,25\n4,562.4,135\n"
-    expect run_on(runway_with_corner_poles(), after).stdout.ends_with("""
+    after = drifted(with_row_slid_past(), 100.0, 50.0)
+    expect shown(corner_runway(), after).ends_with("""
       Out of line: none
 
       Unusual strain: none
@@ -561,9 +570,8 @@ test "a row that slid past the other is one entry" with scenarios {
 
 test "three flags that slipped out and back are still a bend" with scenarios {
   with_tool(() => {
-    norths = List.filled_by(12, flag => if 4 <= flag < 7 { 52.0 } else { 50.0 })
-    after = flags_at(100, norths) + "1,60,57\n2,800,57\n"
-    expect run_on(long_row_with_end_poles(), after).stdout.ends_with("""
+    after = drifted(nudged(long_row_with_end_poles(), 4, 7, 0.0, 2.0), 100.0, 50.0)
+    expect shown(long_row_with_end_poles(), after).ends_with("""
       Out of line
         row 1 flag 5 (line 6)  2.00 m north  at 340.00, 52.00  the row bends here
         row 1 flag 6 (line 7)  2.00 m north  at 400.00, 52.00  the row bends here
@@ -585,10 +593,16 @@ test "three flags that slipped out and back are still a bend" with scenarios {
 
 test "a slip over --slip isn't listed unless it's over the noise and strain too" with scenarios {
   with_tool(() => {
-    after = cracked_row(8, 50.0, 50.4)
-      + cracked_row(8, 110.0, 110.3)
-      + "1,60,25\n2,60,135\n3,560,25.4\n4,560,135.3\n"
-    expect run_on(runway_with_corner_poles(), after, "--slip 0.2").stdout.ends_with("""
+    slipped = moved(corner_runway(), at => {
+      if at.x > 210.0 {
+        at + vec2(0.0, if at.y < 30.0 { 0.4 } else { 0.3 })
+      } else {
+        at
+      }
+    })
+
+    after = drifted(slipped, 100.0, 50.0)
+    expect shown(corner_runway(), after, "--slip 0.2").ends_with("""
       Out of line: none
 
       Unusual strain: none
@@ -604,34 +618,27 @@ test "a slip over --slip isn't listed unless it's over the noise and strain too"
 
 test "a runway that only turned has no slip, with the strictest options" with scenarios {
   with_tool(() => {
-    after = [(900, 200), (864, 152)]
-        .flat_map(((east, north)) => {
-          List.filled_by(8, flag => ",{east - flag * 48},{north + flag * 36}\n")
-        })
-        .join("")
-      + "1,947,196\n2,881,108\n3,547,496\n4,481,408\n"
-    expect run_on(runway_with_corner_poles(), after, "--strain 0 --noise 0.01 --slip 0.001").stdout
-      .ends_with("""
-        Out of line: none
+    after = moved(corner_runway(), at => at.rotate(vec2(-0.8, 0.6)) + vec2(900.0, 200.0))
+    expect shown(corner_runway(), after, "--strain 0 --noise 0.01 --slip 0.001").ends_with("""
+      Out of line: none
 
-        Unusual strain: none
+      Unusual strain: none
 
-        Sideways slip: none
+      Sideways slip: none
 
-        """)
+      """)
   })
 }
 
 // Row 2's flags are listed between row 1's, so the lengths between them are out of order.
 test "an entry between rows has its largest slip, and the lower row's end flags" with scenarios {
   with_tool(() => {
-    poles = "1,-40,-25\n2,280,-25\n"
-    before = ",0,0\n,0,70\n,180,70\n,120,70\n,60,70\n,240,70\n,120,0\n,60,0\n,180,0\n,240,0\n"
-    after = before
-      .replace("\n,60,70", "\n,59.2,70")
-      .replace(",120,70", ",119.1,70")
-      .replace(",180,70", ",179.3,70")
-    expect run_on(before + poles, after + poles).stdout.ends_with("""
+    flags = row_of(5) + row_of(5, north: 70.0)
+    before =
+      [0, 5, 8, 7, 6, 9, 2, 1, 3, 4].map(i => flags[i]) + poles_at([(-40.0, -25.0), (280.0, -25.0)])
+    var after = copy before
+    for i, east in [-0.7, -0.9, -0.8] { after = nudged(after, 2 + i, 3 + i, east, 0.0) }
+    expect shown(before, after).ends_with("""
       Sideways slip
         between rows 1 and 2: row 1 flag 2 (line 9) to row 1 flag 4 (line 10)
           slipped up to 0.90 m to the left, in 3 lengths
@@ -643,13 +650,9 @@ test "an entry between rows has its largest slip, and the lower row's end flags"
 
 test "a crack that slipped 5 m puts no flag out of line" with scenarios {
   with_tool(() => {
-    before = flags_at(0, [0.0; 12])
-      + flags_at(0, [60.0; 12])
-      + "1,-40,-25\n2,-40,85\n3,700,-25\n4,700,85\n"
-    after = cracked_row(12, 50.0, 45.0)
-      + cracked_row(12, 110.0, 105.0)
-      + "1,60,25\n2,60,135\n3,800,20\n4,800,130\n"
-    stdout = """
+    before = corner_runway(12)
+    after = drifted(cracked(before, 330.0, -5.0), 100.0, 50.0)
+    expect shown(before, after) == """
       Overall movement
         Drift     110.71 m toward 064.6 degrees (north-east)
         Rotation  0.516 degrees clockwise
@@ -686,30 +689,16 @@ test "a crack that slipped 5 m puts no flag out of line" with scenarios {
           from 400.00, 110.00 to 460.00, 105.00
 
       """
-    expect run_on(before, after) == CommandResult { exit_code: 0, stdout }
   })
 }
 
-// Two rows of this many flags and a pole off each corner, with the first flag at this spot.
-fn runway_at(east: Int, north: Int, flags: Int = 8) -> Text {
-  (start, end) = (east - 40, east + flags * 60 - 20)
-  flags_at(east, List.filled(flags, F64(north)))
-    + flags_at(east, List.filled(flags, F64(north + 60)))
-    + "1,{start},{north - 25}\n2,{start},{north + 85}\n3,{end},{north - 25}\n4,{end},{north + 85}\n"
-}
-
-fn brief_on(before: Str, after: Str, options: Str = "") -> Text {
-  ran = run_on(before, after, "--show brief {options}")
-  expect ran.exit_code == 0 and ran.stderr.is_empty()
-  ran.stdout
-}
+// The corner runway, with its first flag at (1000, 2000).
+fn surveyed_runway(flags: Int = 8) -> List<Marker> { drifted(corner_runway(flags), 1000.0, 2000.0) }
 
 test "the brief is all clear for a runway that only moved and turned" with scenarios {
   with_tool(() => {
-    after = flags_north(1270, 1860)
-      + flags_north(1210, 1860)
-      + "1,1295,1820\n2,1185,1820\n3,1295,2320\n4,1185,2320\n"
-    expect brief_on(runway_at(1000, 2000), after) == """
+    after = drifted(corner_runway(), 1270.0, 1860.0, 90.0)
+    expect shown(surveyed_runway(), after, "--show brief") == """
       All clear
 
       Overall movement
@@ -722,9 +711,8 @@ test "the brief is all clear for a runway that only moved and turned" with scena
 
 test "the brief counts and lists missing and new markers" with scenarios {
   with_tool(() => {
-    after =
-      runway_at(1100, 2000).replace(",1220,2000\n", "").replace(",1400,2060\n", "") + ",1300,2200\n"
-    expect brief_on(runway_at(1000, 2000), after) == """
+    after = drifted(without(surveyed_runway(), [2, 13]), 100.0) + flags_at([(1300.0, 2200.0)])
+    expect shown(surveyed_runway(), after, "--show brief") == """
       To check: 2 missing, 1 new
 
       Overall movement
@@ -744,8 +732,8 @@ test "the brief counts and lists missing and new markers" with scenarios {
 
 test "the brief lists a flag that's out of line" with scenarios {
   with_tool(() => {
-    after = runway_at(1100, 2000).replace(",1280,2060", ",1280,2063")
-    expect brief_on(runway_at(1000, 2000), after) == """
+    after = drifted(bent(surveyed_runway(), 11, [3.0]), 100.0)
+    expect shown(surveyed_runway(), after, "--show brief") == """
       To check: 1 out of line
 
       Overall movement
@@ -761,9 +749,11 @@ test "the brief lists a flag that's out of line" with scenarios {
 
 test "the brief counts a stretch of several lengths once, and heeds --strain" with scenarios {
   with_tool(() => {
-    var after = runway_at(1100, 2000).replace(",1340,", ",1340.6,")
-    for east in [1400, 1460, 1520, 1560] { after = after.replace(",{east},", ",{east + 1}.5,") }
-    expect brief_on(runway_at(1000, 2000), after) == """
+    after = moved(surveyed_runway(), at => {
+      at + vec2(if at.x > 1270.0 { 101.5 } else if at.x > 1210.0 { 100.6 } else { 100.0 }, 0.0)
+    })
+
+    expect shown(surveyed_runway(), after, "--show brief") == """
       To check: 2 strained
 
       Overall movement
@@ -779,7 +769,7 @@ test "the brief counts a stretch of several lengths once, and heeds --strain" wi
           from 1280.00, 2060.00 to 1401.50, 2060.00
 
       """
-    expect brief_on(runway_at(1000, 2000), after, "--strain 2") == """
+    expect shown(surveyed_runway(), after, "--show brief --strain 2") == """
       All clear
 
       Overall movement
@@ -792,10 +782,8 @@ test "the brief counts a stretch of several lengths once, and heeds --strain" wi
 
 test "the brief counts a slip between two rows once" with scenarios {
   with_tool(() => {
-    slid = List.filled_by(8, flag => ",{1102 + flag * 60}.4,2060\n").join("")
-    after =
-      flags_east(1100, 2000) + slid + "1,1060,1975\n2,1062.4,2085\n3,1560,1975\n4,1562.4,2085\n"
-    expect brief_on(runway_at(1000, 2000), after) == """
+    after = drifted(with_row_slid_past(), 1100.0, 2000.0)
+    expect shown(surveyed_runway(), after, "--show brief") == """
       To check: 1 slipped
 
       Overall movement
@@ -813,12 +801,9 @@ test "the brief counts a slip between two rows once" with scenarios {
 
 test "the brief gives several kinds of finding in the report's order" with scenarios {
   with_tool(() => {
-    after = flags_east(1100, 2000).replace(",1220,", ",1223,")
-      + flags_at(1581, [2001.8; 4])
-      + flags_east(1100, 2060)
-      + flags_at(1581, [2061.8; 4])
-      + "1,1060,1975\n2,1060,2085\n3,1801,1976.8\n4,1801,2086.8\n,1400,2250\n"
-    expect brief_on(runway_at(1000, 2000, flags: 12), after) == """
+    broken = rifted(cracked(surveyed_runway(12), 1450.0, 1.8), 1450, 1)
+    after = drifted(nudged(broken, 2, 3, 3.0, 0.0), 100.0) + flags_at([(1400.0, 2250.0)])
+    expect shown(surveyed_runway(12), after, "--show brief") == """
       To check: 1 new, 1 out of line, 2 strained, 2 slipped
 
       Overall movement
@@ -854,8 +839,8 @@ test "the brief gives several kinds of finding in the report's order" with scena
 // Every flag has a partner and nothing is measured, so the brief has no other entries.
 test "a brief with an ambiguous row says so, and isn't all clear" with scenarios {
   with_tool(() => {
-    poles = "1,-40,60\n2,200,60\n"
-    expect brief_on("{poles},0,0\n,50,0\n,100,0\n", "{poles},24,0\n,74,0\n,124,0\n") == """
+    before = poles_at([(-40.0, 60.0), (200.0, 60.0)]) + row_of(3, 50.0)
+    expect shown(before, nudged(before, 2, 5, 24.0, 0.0), "--show brief") == """
       To check: 1 ambiguous
 
       Overall movement
@@ -872,8 +857,8 @@ test "a brief with an ambiguous row says so, and isn't all clear" with scenarios
 
 test "the brief lists the flags that are beyond the poles" with scenarios {
   with_tool(() => {
-    survey = flags_east(0, 0) + "1,69,-30\n2,349,-30\n"
-    expect brief_on(survey, survey) == """
+    survey = row_of(8) + poles_at([(69.0, -30.0), (349.0, -30.0)])
+    expect shown(survey, survey, "--show brief") == """
       To check: 2 beyond the poles
 
       Overall movement
@@ -888,34 +873,18 @@ test "the brief lists the flags that are beyond the poles" with scenarios {
   })
 }
 
-// Returns what's printed for two made-up surveys, once the later has also drifted 100 m east.
-fn shown(view: Str, before: [Marker], after: [Marker]) -> Text {
-  ran = run_on(lines_of(before), lines_of(drifted(after, 100.0, 0.0, 0.0)), "--show {view}")
-  expect ran.exit_code == 0 and ran.stderr.is_empty()
-  ran.stdout
-}
-
-fn lines_of(markers: [Marker]) -> Text {
-  markers
-    .map(marker => {
-      pole = marker.pole.map(number => "{number}") else ""
-      "{pole},{meters(marker.at.east)},{meters(marker.at.north)}\n"
-    })
-    .join("")
-}
-
 test "three flags that slid 36 m of 60 leave their row ambiguous and unmeasured" with scenarios {
   with_tool(() => {
     before = three_pole_runway()
     first = each(5, 10)
-    after = nudged(before, first + 2, first + 5, 36.0, 0.0)
-    expect shown("brief", before, after).contains("""
+    after = drifted(nudged(before, first + 2, first + 5, 36.0, 0.0), 100.0)
+    expect shown(before, after, "--show brief").contains("""
       Ambiguous rows
         row 1  flags are 24.00 m from their expected places as paired, and 36.00 m if slid by one
                not measured; to settle it, number one of flags {first} to {first + 2} in both surveys
 
       """)
-    expect shown("lengths", before, after) == """
+    expect shown(before, after, "--show lengths") == """
       from_line,to_line,row,before,after,change,percent,unusual,slip,slipped
       17,18,2,60.000,60.000,0.000,0.000,no,0.000,no
       18,19,2,60.000,60.000,0.000,0.000,no,0.000,no
@@ -940,7 +909,8 @@ test "three flags that slid 36 m of 60 leave their row ambiguous and unmeasured"
 test "a pole that was replanted a runway's width away shows as strain and slip" with scenarios {
   with_tool(() => {
     before = three_pole_runway()
-    expect shown("brief", before, nudged(before, 0, 1, 0.0, 50.0)) == """
+    after = drifted(nudged(before, 0, 1, 0.0, 50.0), 100.0)
+    expect shown(before, after, "--show brief") == """
       To check: 1 strained, 2 slipped
 
       Overall movement
@@ -967,8 +937,8 @@ test "a pole that was replanted a runway's width away shows as strain and slip" 
 test "five flags in a smooth bend are all a bend, and the worst squeeze is listed" with scenarios {
   with_tool(() => {
     before = three_pole_runway()
-    after = bent(before, 6, [2.0, 4.0, 5.0, 4.0, 2.0])
-    expect shown("pairs", before, after) == """
+    after = drifted(bent(before, 6, [2.0, 4.0, 5.0, 4.0, 2.0]), 100.0)
+    expect shown(before, after, "--show pairs") == """
       status,pole,row,flag,before_line,before_east,before_north,after_line,after_east,after_north,local_east,local_north
       paired,1,,,2,-50.000,25.000,2,50.000,25.000,0.004,-0.768
       paired,2,,,3,710.000,25.000,3,810.000,25.000,0.004,-0.492
@@ -999,7 +969,7 @@ test "five flags in a smooth bend are all a bend, and the worst squeeze is liste
       paired,,2,12,28,660.000,50.000,28,760.000,50.000,-0.005,-0.510
 
       """
-    brief = shown("brief", before, after)
+    brief = shown(before, after, "--show brief")
     expect brief.contains(
       "row 1 flag 6 (line 10)  4.66 m north  at 400.00, 5.00  the row bends here"
     )
@@ -1010,8 +980,8 @@ test "five flags in a smooth bend are all a bend, and the worst squeeze is liste
 test "a short row that bowed is measured at every flag" with scenarios {
   with_tool(() => {
     before = three_pole_runway(flags: 6)
-    after = bent(before, 3, [0.0, 2.4, 3.6, 3.6, 2.4, 0.0])
-    expect shown("lengths", before, after) == """
+    after = drifted(bent(before, 3, [0.0, 2.4, 3.6, 3.6, 2.4, 0.0]), 100.0)
+    expect shown(before, after, "--show lengths") == """
       from_line,to_line,row,before,after,change,percent,unusual,slip,slipped
       5,6,1,60.000,60.047,0.047,0.078,no,1.200,yes
       6,7,1,60.000,60.011,0.011,0.018,no,0.000,no
@@ -1046,8 +1016,8 @@ fn four_abreast() -> List<Marker> {
 
 test "with flags four abreast, a crack is measured along each of the eight rows" with scenarios {
   with_tool(() => {
-    after = moved(four_abreast(), at => if at.x > 400.0 { at + vec2(4.0, 0.0) } else { at })
-    expect shown("brief", four_abreast(), after) == """
+    after = drifted(rifted(four_abreast(), 400, 4), 100.0)
+    expect shown(four_abreast(), after, "--show brief") == """
       To check: 8 strained
 
       Overall movement
@@ -1087,7 +1057,8 @@ test "with flags four abreast, a crack is measured along each of the eight rows"
 test "flags four abreast are paired if they slid 8 m, and ambiguous if 60 m" with scenarios {
   with_tool(() => {
     before = four_abreast()
-    expect shown("brief", before, nudged(before, 3, 99, 8.0, 0.0)) == """
+    after = drifted(nudged(before, 3, 99, 8.0, 0.0), 100.0)
+    expect shown(before, after, "--show brief") == """
       To check: 6 strained, 6 slipped
 
       Overall movement
@@ -1135,19 +1106,17 @@ test "flags four abreast are paired if they slid 8 m, and ambiguous if 60 m" wit
           from 760.00, 300.00 to 828.00, 65.00
 
       """
-    expect shown("brief", before, nudged(before, 3, 99, 60.0, 0.0))
+    expect shown(before, drifted(nudged(before, 3, 99, 60.0, 0.0), 100.0), "--show brief")
       .starts_with("To check: 8 ambiguous")
   })
 }
 
 test "staggered rows are whole, and two lost flags are all that there is to check" with scenarios {
   with_tool(() => {
-    poles = "1,-50,15\n2,1800,15\n3,900,400\n"
-    planted =
-      survey.parse("pole,east,north\n{poles}") + three_pole_runway(12, 150.0, [0.0, 30.0])[3..]
-    before = nudged(planted, 15, 27, 75.0, 0.0)
-    after = before[..15] + before[17..]
-    expect shown("brief", before, after) == """
+    poles = poles_at([(-50.0, 15.0), (1800.0, 15.0), (900.0, 400.0)])
+    before = poles + row_of(12, 150.0) + drifted(row_of(12, 150.0), 75.0, 30.0)
+    after = drifted(before[..15] + before[17..], 100.0)
+    expect shown(before, after, "--show brief") == """
       To check: 2 missing
 
       Overall movement
@@ -1159,7 +1128,7 @@ test "staggered rows are whole, and two lost flags are all that there is to chec
         row 2 flag 2 (line 18)  expected at 325.00, 30.00
 
       """
-    expect shown("report", before, after).contains("""
+    expect shown(before, after, "--show report").contains("""
       Rows
         row 1  12 flags  running east from line 5 to line 16
         row 2  12 flags  running east from line 17 to line 28

@@ -1,7 +1,7 @@
 import vectors { vec2 }
 import ./comparison
 import ./geometry { Point, centroid }
-import ./runways { add_marker, drifted, jittered, moved, runway }
+import ./runways { add_marker, drifted, jittered, moved, poles_at, runway }
 import ./survey { Marker }
 
 // Returns what the crew is told to check, or nothing if the surveys aren't refused as mixed up.
@@ -57,7 +57,7 @@ fn plain_misfit(before: [Marker], after: [Marker]) -> F64 {
 }
 
 // A pole on each distinct spot. Their numbers fall, so the file's order isn't theirs.
-fn poles_at(spots: [Point]) -> List<Marker> {
+fn distinct_poles(spots: [Point]) -> List<Marker> {
   points = Set.of(spots).keys()
   List.filled_by(points.size, i => Marker { pole: u64(points.size - i), at: points[i], line: i })
 }
@@ -86,7 +86,7 @@ test "the exchanges that are named are those that a fresh fit of each would find
   seed: u16,
 ) {
   grid = spots[..each(4..=7)].map(((x, y)) => Point { east: x * 30_000, north: y * 10_000 })
-  planted = poles_at(grid)
+  planted = distinct_poles(grid)
   if planted.size < 4 { return }
   choices =
     every_mixup(jittered(drifted(planted, 90.0, -40.0, F64(degrees)), F64(error), seed)[1..])
@@ -108,7 +108,7 @@ test "poles that were only shifted and rotated are never mixed up, however they 
   hundredths: u16,
 ) {
   (length, width) = each((1, 0), (1, 1), (20, 20))
-  before = poles_at(
+  before = distinct_poles(
     [Point { east: 0, north: 0 }, Point { east: 500_000, north: 0 }]
       + spots.map(((x, y)) => Point { east: Int(x) * length, north: Int(y) * width })
   )
@@ -128,23 +128,16 @@ fn expect_no_mixup_or_strain(before: [Marker], after: [Marker]) {
 }
 
 test "poles a millimeter apart can disagree from rounding alone, but aren't mixed up" {
-  before = numbered([(0.0, 0.0), (500.0, 0.0), (0.002, 0.0), (0.001, 0.0)])
+  before = poles_at([(0.0, 0.0), (500.0, 0.0), (0.002, 0.0), (0.001, 0.0)])
   expect_no_mixup_or_strain(before, drifted(before, 0.0, 0.0, 491.41))
-}
-
-// Poles 1, 2 and so on, at these positions in meters.
-fn numbered(spots: [(F64, F64)]) -> List<Marker> {
-  var markers = List<Marker>()
-  for i, (east, north) in spots { add_marker(edit markers, east, north, u64(i + 1)) }
-  markers
 }
 
 // Poles 1 and 2 changed places, which leaves each of them 14.14 m out.
 test "a misfit of exactly 10 m is accepted, anywhere on the grid" (east: i32, north: i32) {
   (side, expected) = each<(F64, List<Text>)>((10.0, []), (10.001, ["poles 1 and 2"]))
   others = [(400.0, 0.0), (0.0, 300.0)]
-  before = numbered([(0.0, 0.0), (10.0, side)] + others)
-  after = numbered([(10.0, side), (0.0, 0.0)] + others)
+  before = poles_at([(0.0, 0.0), (10.0, side)] + others)
+  after = poles_at([(10.0, side), (0.0, 0.0)] + others)
   expect to_check(before, drifted(after, F64(east) / 100.0, F64(north) / 100.0, 0.0)) == expected
 }
 
@@ -153,22 +146,22 @@ test "a misfit of exactly 10 m is accepted, anywhere on the grid" (east: i32, no
 test "an exchange that leaves exactly a fifth of the misfit isn't enough" (east: i32, north: i32) {
   mirrors: List<Text> = ["east and north", "poles 1 and 2", "poles 3 and 4"]
   (out, expected) = each<(F64, List<Text>)>((5.0, []), (4.999, mirrors))
-  before = numbered([(-10.0, 0.0), (10.0, 0.0), (0.0, -400.0), (0.0, 400.0)])
-  after = numbered([(10.0 + out, 0.0), (-10.0 - out, 0.0), (0.0, -400.0), (0.0, 400.0)])
+  before = poles_at([(-10.0, 0.0), (10.0, 0.0), (0.0, -400.0), (0.0, 400.0)])
+  after = poles_at([(10.0 + out, 0.0), (-10.0 - out, 0.0), (0.0, -400.0), (0.0, 400.0)])
   expect to_check(before, drifted(after, F64(east) / 100.0, F64(north) / 100.0, 0.0)) == expected
 }
 
 // Each pole's distances to two of the other three have changed by over 20%, so all are astray.
 test "a mix-up is named even if it leaves too few poles that agree" {
   others = [(100.0, 80.0), (450.0, 60.0)]
-  before = numbered([(0.0, 0.0), (500.0, 0.0)] + others)
-  after = numbered([(500.0, 0.0), (0.0, 0.0)] + others)
+  before = poles_at([(0.0, 0.0), (500.0, 0.0)] + others)
+  after = poles_at([(500.0, 0.0), (0.0, 0.0)] + others)
   expect to_check(before, after) == ["poles 1 and 2"]
 }
 
 test "two close poles are told apart even if the others are across the whole grid" {
   others = [(-9e7, -8e7), (9e7, 7e7)]
-  before = numbered([(0.0, 0.0), (0.0, 15.0)] + others)
-  after = numbered([(0.0, 15.0), (0.0, 0.0)] + others)
+  before = poles_at([(0.0, 0.0), (0.0, 15.0)] + others)
+  after = poles_at([(0.0, 15.0), (0.0, 0.0)] + others)
   expect to_check(before, drifted(after, 0.0, 0.0, F64(each(0..5)))).has("poles 1 and 2")
 }

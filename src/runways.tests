@@ -17,6 +17,31 @@ pub fn add_marker(edit markers: List<Marker>, east: F64, north: F64, pole: u64? 
   markers.push(Marker { pole, at: point(vec2(east, north)), line })
 }
 
+// Flags at these positions, each east and then north.
+pub fn flags_at(spots: [(F64, F64)]) -> List<Marker> {
+  var markers = List<Marker>()
+  for (east, north) in spots { add_marker(edit markers, east, north) }
+  markers
+}
+
+// Poles 1, 2 and so on, at these positions.
+pub fn poles_at(spots: [(F64, F64)]) -> List<Marker> {
+  var markers = List<Marker>()
+  for i, (east, north) in spots { add_marker(edit markers, east, north, u64(i + 1)) }
+  markers
+}
+
+// Flags that run east from 0.
+pub fn row_of(flags: Int, spacing: F64 = 60.0, north: F64 = 0.0) -> List<Marker> {
+  flags_at(List.filled_by(flags, flag => (F64(flag) * spacing, north)))
+}
+
+// Lists the parts one after another, and gives each marker a new line.
+pub fn joined(parts: [List<Marker>]) -> List<Marker> {
+  markers = parts.flat_map(part => part)
+  List.filled_by(markers.size, line => Marker { ..markers[line], line })
+}
+
 // Rows that run east from 0, listed one after another. Then come poles 1 and 2 off the west end and
 // poles 3 and 4 off the east end.
 pub fn runway(
@@ -58,11 +83,18 @@ pub fn three_pole_runway(
   markers
 }
 
+// Two rows 60 m apart, with 60 m between flags. Then come poles 1 to 4, one close off each corner.
+pub fn corner_runway(flags: Int = 8) -> List<Marker> {
+  end = F64(flags - 1) * 60.0 + 40.0
+  poles = poles_at([(-40.0, -25.0), (-40.0, 85.0), (end, -25.0), (end, 85.0)])
+  joined([row_of(flags), row_of(flags, north: 60.0), poles])
+}
+
 pub fn moved(markers: [Marker], to: fn(Vector) -> Vector) -> List<Marker> {
   markers.map(marker => Marker { ..marker, at: point(to(marker.at.vector())) })
 }
 
-pub fn drifted(markers: [Marker], east: F64, north: F64, degrees: F64) -> List<Marker> {
+pub fn drifted(markers: [Marker], east: F64, north: F64 = 0.0, degrees: F64 = 0.0) -> List<Marker> {
   turn = vec2(degrees.to_radians().cos(), degrees.to_radians().sin())
   moved(markers, at => at.rotate(turn) + vec2(east, north))
 }
@@ -88,6 +120,11 @@ pub fn bent(markers: [Marker], first: Int, norths: [F64]) -> List<Marker> {
 // Moves everything that's past `edge` meters east, by so many meters north.
 pub fn cracked(markers: [Marker], edge: F64, north: F64) -> List<Marker> {
   moved(markers, at => if at.x > edge { at + vec2(0.0, north) } else { at })
+}
+
+// Moves everything that's past `edge` meters east, by so many meters further east.
+pub fn rifted(markers: [Marker], edge: Int, meters: Int) -> List<Marker> {
+  moved(markers, at => if at.x > F64(edge) { at + vec2(F64(meters), 0.0) } else { at })
 }
 
 pub fn without(markers: [Marker], lines: [Int]) -> List<Marker> {

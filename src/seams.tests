@@ -1,6 +1,6 @@
 import vectors { vec2 }
 import ./comparison { Comparison, compare }
-import ./runways { add_marker, drifted, jittered, moved, nudged, without }
+import ./runways { add_marker, drifted, jittered, moved, nudged, rifted, without }
 import ./survey { Marker }
 
 // Where the poles stand, around two rows that run from east 0 to 1140, at north 0 and 60.
@@ -17,10 +17,6 @@ fn runway_with(poles: Poles) -> List<Marker> {
 
   for index, (east, north) in spots { add_marker(edit markers, east, north, u64(index + 1)) }
   markers
-}
-
-fn rifted(markers: [Marker], edge: Int, meters: Int) -> List<Marker> {
-  moved(markers, at => if at.x > F64(edge) { at + vec2(F64(meters), 0.0) } else { at })
 }
 
 // Returns the markers that are paired with some other marker, and aren't marked as in doubt.
