@@ -136,3 +136,28 @@ pub fn shuffled(markers: [Marker], seed: Int) -> List<Marker> {
   rng.shuffle(edit order)
   order
 }
+
+// Two poles to the north, and then a row of flags that are 50 m apart.
+pub fn row_below_poles(flags: Int = 3) -> List<Marker> {
+  joined([poles_at([(0.0, 60.0), (200.0, 60.0)]), row_of(flags, 50.0)])
+}
+
+// Returns those two poles, and flags at these distances east on that row's line.
+pub fn row_found_at(easts: [F64]) -> List<Marker> {
+  row_below_poles(0) + flags_at(easts.map(east => (east, 0.0)))
+}
+
+// Pole 1, three flags at these distances east and pole 2, all in one line. Each pole is 50 m out.
+pub fn row_between_poles(easts: [F64; 3]) -> List<Marker> {
+  poles = poles_at([(easts[0] - 50.0, 0.0), (easts[2] + 50.0, 0.0)])
+  poles[..1] + flags_at(easts.map(east => (east, 0.0))) + poles[1..]
+}
+
+pub fn long_row_with_end_poles() -> List<Marker> {
+  joined([row_of(12), poles_at([(-40.0, 7.0), (700.0, 7.0)])])
+}
+
+// Returns the corner runway after row 2 and the poles beside it slid 2.4 m east.
+pub fn with_row_slid_past() -> List<Marker> {
+  moved(corner_runway(), at => if at.y > 30.0 { at + vec2(2.4, 0.0) } else { at })
+}
