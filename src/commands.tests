@@ -21,7 +21,7 @@ pub fn shown(before: [Marker], after: [Marker], options: Str = "") -> Text {
 }
 
 // The header is line 1, so the marker at index 0 is on line 2.
-fn file_of(markers: [Marker]) -> Text {
+pub fn file_of(markers: [Marker]) -> Text {
   lines = markers.map(marker => {
     pole = marker.pole.map(number => "{number}") else ""
     "{pole},{meters(marker.at.east)},{meters(marker.at.north)}\n"

@@ -1,9 +1,10 @@
 // The example, the options and the refusals. The files printed_*.tests have the rest of the output.
 import vectors { vec2 }
 import server/scenarios { CommandResult, run_command }
-import ./commands { run_on, shown, with_tool }
+import ./commands { file_of, run_on, shown, with_tool }
 import ./runways {
   bent, corner_runway, drifted, moved, poles_at, row_below_poles, row_between_poles,
+  three_pole_runway,
 }
 
 const example_before: [u8] = embed "../example/2025.csv"
@@ -62,6 +63,43 @@ test "--slip is refused as --offset is" with scenarios {
   })
 }
 
+test "a spreadsheet's file is read, with its lines and columns in another order" with scenarios {
+  with_tool(() => {
+    scenarios.write_file("a.csv", file_of(three_pole_runway(flags: 5)))
+    scenarios.write_file(
+      "b.csv",
+      "\u{feff}"
+        + """
+          North,Note,East,Pole
+          50,,340,
+          50,,280,
+          50,,220,
+          50,,160,
+          50,"bent, red",100,
+          0,,340,
+          0,,280,
+          0,,220,
+          0,,160,
+          0,,100,
+          300,,220,03
+          25,,390,02
+          25,,50,01
+          ,,,
+
+          """.replace("\n", "\r\n"),
+    )
+    stdout = """
+      All clear
+
+      Overall movement
+        Drift     100.00 m toward 090.0 degrees (east)
+        Rotation  none
+
+      """
+    expect run_command("a.csv b.csv --show brief") == CommandResult { exit_code: 0, stdout }
+  })
+}
+
 test "a missing file or operand exits with 2" with scenarios {
   with_tool(() => {
     expect run_command("x y")
@@ -88,6 +126,16 @@ test "one shared pole isn't enough" with scenarios {
     expect run_on(before, after) == CommandResult {
       exit_code: 1,
       stderr: "iceflags: at least two numbered poles must be in both surveys\n",
+    }
+  })
+}
+
+test "a survey in feet is refused, with a hint about the units" with scenarios {
+  with_tool(() => {
+    before = three_pole_runway()
+    expect run_on(before, moved(drifted(before, 100.0), at => at / 0.3048)) == CommandResult {
+      exit_code: 1,
+      stderr: "iceflags: the distances between the poles don't agree: check their numbers and the units\n",
     }
   })
 }

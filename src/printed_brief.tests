@@ -4,7 +4,7 @@ import server/scenarios
 import ./commands { shown, with_tool }
 import ./runways {
   bent, corner_runway, cracked, drifted, flags_at, moved, nudged, poles_at, rifted, row_of,
-  with_row_slid_past, without,
+  runway_among, with_row_slid_past, without,
 }
 import ./survey { Marker }
 
@@ -184,6 +184,25 @@ test "the brief gives several kinds of finding in the report's order" with scena
         row 2 flag 8 (line 21) to row 2 flag 9 (line 22)
           slipped 1.80 m to the left
           from 1520.00, 2060.00 to 1581.00, 2061.80
+
+      """
+  })
+}
+
+test "the brief heeds --offset, and lists a pole that's astray after the flags" with scenarios {
+  with_tool(() => {
+    before = runway_among([(-40.0, -25.0), (-40.0, 75.0), (700.0, -25.0), (700.0, 75.0)])
+    after = drifted(nudged(bent(before, 20, [-0.8]), 1, 2, -400.0, 0.0), 100.0)
+    expect shown(before, after, "--show brief --offset 0.5") == """
+      To check: 2 out of line
+
+      Overall movement
+        Drift     100.00 m toward 090.0 degrees (east)
+        Rotation  none
+
+      Out of line
+        row 2 flag 5 (line 22)  0.80 m south   at 340.00, 49.20   probably replanted
+        pole 2 (line 3)         400.00 m west  at -340.00, 75.00  probably replanted
 
       """
   })

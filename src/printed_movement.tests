@@ -376,3 +376,28 @@ test "staggered rows are whole, and two lost flags are all that there is to chec
       """)
   })
 }
+
+test "one of two close poles that moved 2 m shows as strain, and not as rotation" with scenarios {
+  with_tool(() => {
+    poles = poles_at([(-40.0, -10.0), (-40.0, 55.0)])
+    before = poles + row_of(20, 150.0) + row_of(20, 150.0, 45.0)
+    after = drifted(nudged(before, 0, 1, 2.0, 0.0), 100.0)
+    expect shown(before, after, "--show brief") == """
+      To check: 2 beyond the poles, 1 strained
+
+      Overall movement
+        Drift     100.05 m toward 090.0 degrees (east)
+        Rotation  none
+
+      Beyond the poles
+        row 1  flags 1 to 20  a wide rift here could go unseen
+        row 2  flags 1 to 20  a wide rift here could go unseen
+
+      Unusual strain
+        pole 1 (line 2) to row 1 flag 1 (line 4)
+          squeezed 1.94 m in 41.23 m (-4.70%)
+          from 62.00, -10.00 to 100.00, 0.00
+
+      """
+  })
+}

@@ -2,8 +2,8 @@
 import server/scenarios
 import ./commands { shown, with_tool }
 import ./runways {
-  bent, cracked, drifted, flags_at, long_row_with_end_poles, poles_at, row_below_poles,
-  row_between_poles, without,
+  bent, cracked, drifted, flags_at, long_row_with_end_poles, nudged, poles_at, row_below_poles,
+  row_between_poles, three_pole_runway, without,
 }
 
 const pairs_header = "status,pole,row,flag,before_line,before_east,before_north,"
@@ -72,5 +72,38 @@ test "a length with no references has a blank slip" with scenarios {
     poles = poles_at([(0.0, 0.0), (50.0, 0.0)])
     expect shown(poles, poles, "--show lengths")
       .ends_with("slipped\n2,3,,50.000,50.000,0.000,0.000,no,,no\n")
+  })
+}
+
+test "--show pairs tells the flags of an ambiguous row from those of a measured one"
+    with scenarios {
+  with_tool(() => {
+    before = three_pole_runway(flags: 8)
+    damaged = without(bent(nudged(before, 8, 11, 36.0, 0.0), 13, [3.0]), [16])
+    after = drifted(damaged, 100.0) + flags_at([(400.0, 180.0)])
+    expect shown(before, after, "--show pairs") == pairs_header + """
+      paired,1,,,2,-50.000,25.000,2,50.000,25.000,0.000,0.000
+      paired,2,,,3,470.000,25.000,3,570.000,25.000,0.000,0.000
+      paired,3,,,4,210.000,300.000,4,310.000,300.000,0.000,0.000
+      ambiguous,,1,1,5,0.000,0.000,5,100.000,0.000,,
+      ambiguous,,1,2,6,60.000,0.000,6,160.000,0.000,,
+      ambiguous,,1,3,7,120.000,0.000,7,220.000,0.000,,
+      ambiguous,,1,4,8,180.000,0.000,8,280.000,0.000,,
+      ambiguous,,1,5,9,240.000,0.000,9,340.000,0.000,,
+      maybe missing,,1,6,10,300.000,0.000,,,,,
+      ambiguous,,1,7,11,360.000,0.000,10,436.000,0.000,,
+      ambiguous,,1,8,12,420.000,0.000,11,496.000,0.000,,
+      paired,,2,1,13,0.000,50.000,13,100.000,50.000,0.000,0.000
+      paired,,2,2,14,60.000,50.000,14,160.000,50.000,0.000,0.000
+      replanted,,2,3,15,120.000,50.000,15,220.000,53.000,0.000,3.000
+      paired,,2,4,16,180.000,50.000,16,280.000,50.000,0.000,0.000
+      paired,,2,5,17,240.000,50.000,17,340.000,50.000,0.000,0.000
+      missing,,2,6,18,300.000,50.000,,,,,
+      paired,,2,7,19,360.000,50.000,18,460.000,50.000,0.000,0.000
+      paired,,2,8,20,420.000,50.000,19,520.000,50.000,0.000,0.000
+      maybe new,,,,,,,12,556.000,0.000,,
+      new,,,,,,,20,400.000,180.000,,
+
+      """
   })
 }

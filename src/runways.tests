@@ -161,3 +161,8 @@ pub fn long_row_with_end_poles() -> List<Marker> {
 pub fn with_row_slid_past() -> List<Marker> {
   moved(corner_runway(), at => if at.y > 30.0 { at + vec2(2.4, 0.0) } else { at })
 }
+
+// Poles at these positions, and then the two rows of the three-pole runway.
+pub fn runway_among(poles: [(F64, F64)], flags: Int = 12) -> List<Marker> {
+  joined([poles_at(poles), row_of(flags), row_of(flags, north: 50.0)])
+}
