@@ -1,15 +1,9 @@
 import math { pi }
 import ./comparison
 import ./limits { Limits }
+import ./outcomes { replanted_in, strays_in }
 import ./runways {
   add_marker, bent, cracked, drifted, jittered, moved, nudged, runway, three_pole_runway,
-}
-import ./survey { Marker }
-
-// Returns each stray marker, and whether it's taken to be replanted.
-fn strays_in(before: [Marker], after: [Marker], limits: Limits = Limits {}) -> List<(Size, Bool)> {
-  comparison.compare(before, drifted(after, 300.0, -120.0, 33.0), limits).strays
-    .map(stray => (stray.marker, stray.is_replanted))
 }
 
 test "finds just the flag that moved sideways, wherever it is in a row of any size" {
@@ -170,10 +164,6 @@ test "no flag is called replanted if three or more bent smoothly, anywhere in a 
   norths = List.filled_by(count, i => meters * shape.height(F64(i + 1) / F64(count + 1)))
   after = drifted(bent(before, 3 + margins.0, norths), 0.0, 0.0, F64(degrees))
   expect replanted_in(before, jittered(after, 0.01, seed + 1)) == []
-}
-
-fn replanted_in(before: [Marker], after: [Marker]) -> List<Size> {
-  strays_in(before, after).filter(((_, is_replanted)) => is_replanted).map(((marker, _)) => marker)
 }
 
 test "nor if the bend is lopsided, flat on top, a wave, or cut off by the row's end" {

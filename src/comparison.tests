@@ -1,19 +1,8 @@
 import vectors { vec2 }
+import ./outcomes { ambiguous_rows, is_truly_paired }
 import ./runways {
   add_marker, cracked, drifted, jittered, moved, nudged, runway, shuffled, three_pole_runway,
   without,
-}
-
-// Whether each marker is paired with its real self, or with nothing if it's really gone.
-fn is_truly_paired(compared: Comparison) -> Bool {
-  pairing = compared.pairing
-  pairing.partners == pairing.before.map(
-    marker => pairing.after.find_where(other => other.line == marker.line).map(i => Size(i))
-  )
-}
-
-fn ambiguous_rows(compared: Comparison) -> List<Bool> {
-  compared.ambiguities.map(ambiguity => ambiguity is not none)
 }
 
 type FlagIndex = Int where 0 <= it < 60

@@ -1,14 +1,7 @@
 import vectors { vec2 }
-import ./comparison
 import ./limits { Limits }
-import ./runways { cracked, drifted, jittered, moved, nudged, runway, without }
-import ./survey { Marker }
-
-fn replanted_in(before: [Marker], after: [Marker], limits: Limits = Limits {}) -> List<Size> {
-  compared = comparison.compare(before, drifted(after, 300.0, -120.0, 33.0), limits)
-  expect compared.ambiguities.all(ambiguity => ambiguity is none)
-  compared.strays.filter(stray => stray.is_replanted).map(stray => stray.marker)
-}
+import ./outcomes { replanted_in }
+import ./runways { cracked, jittered, moved, nudged, runway, without }
 
 test "no flag is replanted by a crack with three or more on each side, whatever --slip is" {
   flags = each(6, 7, 9, 12)

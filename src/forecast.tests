@@ -1,4 +1,5 @@
-import ./comparison
+import ./comparison { compare }
+import ./outcomes { silently_mispaired }
 import ./runways {
   add_marker, drifted, jittered, moved, nudged, runway, three_pole_runway, without,
 }
@@ -51,16 +52,6 @@ type Spot = Int where -15 <= it <= 80  // in tens of meters
 type Meters = Int where -150 <= it <= 150
 type FlagIndex = Int where 3 <= it < 27
 
-// Surveys that look mixed up are refused, which gives no flag a partner.
-fn expect_no_wrong_guess(before: [Marker], after: [Marker]) {
-  compared = comparison.compare(before, after) catch :mixed_up(_) { return }
-  pairing = compared.pairing
-  for flag in compared.layout.flags.filter(flag => not compared.is_in_ambiguous_row(flag)) {
-    expect pairing.partners[flag].map(later => after[later].line)
-      == after.first_where(marker => marker.line == before[flag].line)?.line
-  }
-}
-
 test "one replanted pole of three or more leaves each flag its partner, or its row ambiguous" (
   spots: [(Spot, Spot); 5],
   choice: u8,
@@ -77,7 +68,13 @@ test "one replanted pole of three or more leaves each flag its partner, or its r
 
   pole = 24 + Int(choice) % poles
   after = without(nudged(before, pole, pole + 1, F64(step.0), F64(step.1)), lost[..each(0, 2)])
-  expect_no_wrong_guess(before, drifted(after, 100.0, 200.0, F64(degrees)))
+
+  // Surveys that look mixed up are refused, which gives no flag a partner.
+  compared = compare(before, drifted(after, 100.0, 200.0, F64(degrees))) catch :mixed_up(_) {
+    return
+  }
+
+  expect silently_mispaired(compared) == []
 }
 
 test "so it does on the usual runway, for any pole and any way that it moved" {
@@ -86,7 +83,7 @@ test "so it does on the usual runway, for any pole and any way that it moved" {
   for east in -4..=4 {
     for north in -6..=6 {
       after = nudged(before, pole, pole + 1, F64(east) * 30.0, F64(north) * 15.0)
-      expect_no_wrong_guess(before, drifted(after, 100.0, 0.0, 0.0))
+      expect silently_mispaired(compare(before, drifted(after, 100.0, 0.0, 0.0))) == []
     }
   }
 }
@@ -94,7 +91,7 @@ test "so it does on the usual runway, for any pole and any way that it moved" {
 test "flags that are in no row don't follow a replanted pole either" {
   var before = three_pole_runway()
   for north in [320.0, 350.0] { add_marker(edit before, 340.0, north) }
-  expect_no_wrong_guess(before, nudged(before, 2, 3, 0.0, each(-30.0, 30.0)))
+  expect silently_mispaired(compare(before, nudged(before, 2, 3, 0.0, each(-30.0, 30.0)))) == []
 }
 
 test "a replanted pole is still seen through on ice that stretched, with lost and new flags" {
@@ -102,5 +99,5 @@ test "a replanted pole is still seen through on ice that stretched, with lost an
   stretched = moved(nudged(before, 0, 1, 0.0, 50.0), at => vec2(at.x * 1.005, at.y))
   var after = without(stretched, [6, 20])
   add_marker(edit after, 200.0, 150.0)
-  expect_no_wrong_guess(before, jittered(after, 0.05, 1))
+  expect silently_mispaired(compare(before, jittered(after, 0.05, 1))) == []
 }

@@ -1,5 +1,5 @@
 import vectors { vec2 }
-import ./runways { drifted, nudged, runway, without }
+import ./runways { Upset, drifted, nudged, runway, upset_by, without }
 
 expect shift_text(vec2(-0.001, 10.0)) == "10.00 m toward 000.0 degrees (north)"
 expect shift_text(vec2(-3.0, -4.0)) == "5.00 m toward 216.9 degrees (south-west)"
@@ -46,20 +46,8 @@ test "the brief is the report cut down, for every mix of findings" {
   expect brief(compared) == cut_by_hand(text(compared))
 }
 
-// Some flags that move together, by so many decimeters.
-data Upset { first: FirstFlag, count: FlagCount, east: Decimeters, north: Decimeters }
-type FirstFlag = Int where 0 <= it <= 32
-type FlagCount = Int where 1 <= it <= 8
-type Decimeters = Int where -300 <= it <= 300
-
 test "so it is for any upsets" (upsets: [Upset; 3]) {
   before = runway(rows: 4, flags: 10)
-  var after = copy before
-  for upset in upsets {
-    (east, north) = (F64(upset.east) / 10.0, F64(upset.north) / 50.0)
-    after = nudged(after, upset.first, upset.first + upset.count, east, north)
-  }
-
-  compared = comparison.compare(before, after)
+  compared = comparison.compare(before, upset_by(before, upsets, vec2(0.1, 0.02)))
   expect brief(compared) == cut_by_hand(text(compared))
 }

@@ -117,6 +117,24 @@ pub fn bent(markers: [Marker], first: Int, norths: [F64]) -> List<Marker> {
   after
 }
 
+// Some markers that move together, by so many units east and north.
+pub data Upset { first: UpsetStart, count: UpsetSize, east: Units, north: Units }
+pub type UpsetStart = Int where 0 <= it <= 32
+pub type UpsetSize = Int where 1 <= it <= 8
+pub type Units = Int where -300 <= it <= 300
+
+// `unit` is the size of a unit east and of one north. In a short list, the starts wrap around.
+pub fn upset_by(markers: [Marker], upsets: [Upset], unit: Vector) -> List<Marker> {
+  var after = copy markers
+  for upset in upsets {
+    first = upset.first % (markers.size - 8)
+    (east, north) = (F64(upset.east) * unit.x, F64(upset.north) * unit.y)
+    after = nudged(after, first, first + upset.count, east, north)
+  }
+
+  after
+}
+
 // Moves everything that's past `edge` meters east, by so many meters north.
 pub fn cracked(markers: [Marker], edge: F64, north: F64) -> List<Marker> {
   moved(markers, at => if at.x > edge { at + vec2(0.0, north) } else { at })

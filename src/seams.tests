@@ -1,5 +1,6 @@
 import vectors { vec2 }
 import ./comparison { Comparison, compare }
+import ./outcomes { wrong_guesses }
 import ./runways { add_marker, drifted, jittered, moved, nudged, rifted, without }
 import ./survey { Marker }
 
@@ -17,15 +18,6 @@ fn runway_with(poles: Poles) -> List<Marker> {
 
   for index, (east, north) in spots { add_marker(edit markers, east, north, u64(index + 1)) }
   markers
-}
-
-// Returns the markers that are paired with some other marker, and aren't marked as in doubt.
-fn wrong_guesses(compared: Comparison) -> List<Size> {
-  pairing = compared.pairing
-  pairing.paired().filter(marker => {
-    pairing.later(marker).line != pairing.before[marker].line
-      and not compared.is_in_ambiguous_row(marker)
-  })
 }
 
 fn is_settled(compared: Comparison) -> Bool {

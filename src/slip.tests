@@ -1,6 +1,8 @@
 import vectors { vec2 }
 import ./comparison { Comparison }
-import ./runways { add_marker, cracked, drifted, jittered, moved, nudged, runway, without }
+import ./runways {
+  Upset, add_marker, cracked, drifted, jittered, moved, nudged, runway, upset_by, without,
+}
 import ./survey { Marker }
 
 fn compared_after_drift(
@@ -112,28 +114,19 @@ fn model_turn(compared: Comparison, link: Link) -> (F64, F64) {
   (now.y.atan2(now.x) - was.y.atan2(was.x), now.length())
 }
 
-// Some flags that move together, by so many centimeters.
-data Upset { first: FirstFlag, count: FlagCount, east: Centimeters, north: Centimeters }
-type FirstFlag = Int where 0 <= it < 24
-type FlagCount = Int where 1 <= it <= 8
-type Centimeters = Int where -250 <= it <= 250
+type FlagIndex = Int where 0 <= it < 24
 
 // Three rows that stand a little unevenly, and a flag that's in none, before and after the upsets.
-fn upset_runway(upsets: [Upset], lost: [FirstFlag], seed: Int) -> (List<Marker>, List<Marker>) {
+fn upset_runway(upsets: [Upset], lost: [FlagIndex], seed: Int) -> (List<Marker>, List<Marker>) {
   var before = jittered(runway(rows: 3, flags: 9), 2.0, seed)
   add_marker(edit before, 222.0, -41.0)
-  var after = jittered(before, 0.1, seed + 1)
-  for upset in upsets {
-    (east, north) = (F64(upset.east) / 100.0, F64(upset.north) / 100.0)
-    after = nudged(after, upset.first, upset.first + upset.count, east, north)
-  }
-
+  after = upset_by(jittered(before, 0.1, seed + 1), upsets, vec2(0.01, 0.01))
   (before, drifted(without(after, lost.map(line => Int(line))), 90.0, -40.0, F64(seed)))
 }
 
 test "every length's slip agrees with a slow model" (
   upsets: [Upset; 4],
-  lost: List<FirstFlag>,
+  lost: List<FlagIndex>,
   seed: u16,
 ) {
   (before, after) = upset_runway(upsets, lost, seed)

@@ -1,8 +1,9 @@
+import vectors { vec2 }
 import ./geometry { Point }
 import ./limits { Limits }
 import ./lists
 import ./report
-import ./runways { drifted, jittered, nudged, runway }
+import ./runways { Upset, drifted, jittered, runway, upset_by }
 
 // Two poles that stay where they are, and a flag on each of the other distinct spots.
 fn survey_of(spots: [Point]) -> List<Marker> {
@@ -52,24 +53,13 @@ fn section(text: Str, title: Str) -> List<Text> {
 
 fn millimeters(cell: Str) -> Int { cell.replace(".", "").to_int() else panic("it's a length") }
 
-// Some flags that move together, by so many decimeters.
-data Upset { first: FirstFlag, count: FlagCount, east: Decimeters, north: Decimeters }
-type FirstFlag = Int where 0 <= it < 32
-type FlagCount = Int where 1 <= it <= 8
-type Decimeters = Int where -250 <= it <= 250
-
 // The claims stop at the comparison, so this follows it into what's printed.
 test "the report and the tables give every finding, and none that rests on a guess" (
   upsets: [Upset; 4],
   seed: u16,
 ) {
   before = runway(rows: 4, flags: 10)
-  var after = jittered(before, 0.2, seed)
-  for upset in upsets {
-    (east, north) = (F64(upset.east) / 10.0, F64(upset.north) / 50.0)
-    after = nudged(after, upset.first, upset.first + upset.count, east, north)
-  }
-
+  after = upset_by(jittered(before, 0.2, seed), upsets, vec2(0.1, 0.02))
   chosen = Limits { strain: 0.3, noise: 0.25 }
   compared = comparison.compare(before, drifted(after, 90.0, -40.0, F64(seed)), chosen)
   text = report.text(compared)
