@@ -14,7 +14,7 @@ test "finds just the flag that moved sideways, wherever it is in a row of any si
   expect strays_in(before, after) == [(Size(flag), true)]
 }
 
-test "says how far and which way it moved" {
+test "a replanted flag's offset says how far and which way it moved" {
   before = runway()
   strays =
     comparison.compare(before, drifted(nudged(before, 5, 6, 3.0, 4.0), 0.0, 0.0, 90.0)).strays
@@ -54,7 +54,7 @@ test "flags that stand almost together don't tilt their row's line" {
   expect comparison.compare(before, drifted(before, 0.0, 0.0, 0.74)).strays.is_empty()
 }
 
-test "the limit can be changed" {
+test "a flag that moved less than a meter is out of line under a smaller offset limit" {
   before = runway()
   after = nudged(before, 5, 6, 0.0, 0.6)
   expect strays_in(before, after).is_empty()
@@ -166,7 +166,7 @@ test "no flag is called replanted if three or more bent smoothly, anywhere in a 
   expect replanted_in(before, jittered(after, 0.01, seed + 1)) == []
 }
 
-test "nor if the bend is lopsided, flat on top, a wave, or cut off by the row's end" {
+test "no flag is replanted in a bend that's lopsided, flat, a wave, or cut off by the row's end" {
   before = three_pole_runway()
   (first, norths) = each<(Int, List<F64>)>(
     (4, [1.6, 5.7, 4.4, 0.3]),
@@ -180,7 +180,7 @@ test "nor if the bend is lopsided, flat on top, a wave, or cut off by the row's 
   expect replanted_in(before, bent(before, 3 + first, norths)) == []
 }
 
-test "nor if it also moved along the row" {
+test "no flag is replanted in a bend that also moved along the row" {
   before = three_pole_runway()
   north = each(0.0, 1.0)
   var after = copy before
@@ -201,7 +201,7 @@ test "one or two flags that moved without their neighbors are still replanted, w
   expect replanted_in(before, after) == [Size(first), Size(second)]
 }
 
-test "so is a flag that stands far out from a bend, and no other is" {
+test "a flag that stands far out from a bend is replanted, and the rest of the bend isn't" {
   before = three_pole_runway()
   after = bent(before, 6, [2.0, 4.0, each(-9.0, 20.0), 4.0, 2.0])
   expect replanted_in(before, after) == [8]

@@ -13,7 +13,7 @@ fn listed(compared: Comparison) -> List<(Int, Int, Int)> {
   })
 }
 
-// Checks the report against the rule as the ticket words it. `poles` are those that should count.
+// Checks the report against the rule as README.md words it. `poles` are those that should count.
 fn expect_just_those_beyond(compared: Comparison, poles: [Marker]) {
   var expected = List<(Int, Int)>()
   for number, row in compared.layout.rows {

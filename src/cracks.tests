@@ -10,7 +10,7 @@ test "no flag is replanted by a crack with three or more on each side, whatever 
   expect replanted_in(before, after, Limits { slip: each<limits.Offset>(0.5, 100) }).is_empty()
 }
 
-test "nor by two such cracks, whichever way they slipped" {
+test "no flag is replanted by two cracks with three or more in each piece, however they slipped" {
   before = runway(rows: 1)
   first = cracked(before, each(125.0, 175.0), 6.0)
   expect replanted_in(before, cracked(first, each(325.0, 425.0), each(-6.0, 3.0, 6.0))).is_empty()
@@ -20,7 +20,7 @@ type SideSize = Int where 3 <= it <= 8
 type Decimeters = Int where -100 <= it <= 100
 type Permille = Int where -20 <= it <= 20
 
-test "nor if the far side also turned and pulled away, and the ice stretched" (
+test "no flag is replanted by a crack whose far side turned and pulled away, on stretching ice" (
   sides: (SideSize, SideSize),
   slip: Decimeters,
   opening: Decimeters,
@@ -45,7 +45,7 @@ test "nor if the far side also turned and pulled away, and the ice stretched" (
   expect replanted_in(before, jittered(stretched, 0.05, seed + 1)).is_empty()
 }
 
-test "nor if a small crack's far side turned back across the near side's line" {
+test "no flag is replanted by a small crack whose far side turned back across the row's line" {
   (near, far, slip, per_step) = each((3, 3, 1.3, -0.55), (5, 7, -2.9, 1.06), (8, 3, 2.8, -1.18))
   before = runway(rows: 1, flags: near + far)
   edge = F64(near) * 50.0 - 25.0
@@ -58,7 +58,7 @@ test "nor if a small crack's far side turned back across the near side's line" {
   expect replanted_in(before, after).is_empty()
 }
 
-test "nor if three flags between two cracks did that" {
+test "no flag is replanted if three between two cracks turned back across the row's line" {
   before = runway(rows: 1, flags: 16)
   turned = moved(before, at => if at.x > 375.0 {
     at + vec2(0.0, 2.5 - 0.022 * (at.x - 375.0))
@@ -69,7 +69,7 @@ test "nor if three flags between two cracks did that" {
   expect replanted_in(before, cracked(turned, 525.0, 10.0)).is_empty()
 }
 
-test "nor if flags were lost beside the crack" {
+test "no flag is replanted by a crack that has lost flags beside it" {
   before = runway(rows: 1)
   lost = each<List<Int>>([5], [4, 6], [5, 6], [3, 4, 7])
   expect replanted_in(before, without(cracked(before, 275.0, each(-9.0, 5.0)), lost)).is_empty()
@@ -99,7 +99,7 @@ test "two flags that line up with a third are still replanted, if there's no cra
   expect replanted_in(before, after) == [Size(inner), Size(outer)].sorted()
 }
 
-test "so are two such flags at a row's end, if the only crack is far from them" {
+test "two end flags that line up with a third are replanted, if the only crack is far from them" {
   before = runway(rows: 1, flags: 20)
   after = nudged(nudged(cracked(before, 775.0, 5.0), 1, 2, 0.0, 3.0), 0, 1, 0.0, 6.0)
   expect replanted_in(before, after) == [0, 1]

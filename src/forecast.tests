@@ -1,7 +1,7 @@
 import ./comparison { compare }
-import ./outcomes { silently_mispaired }
+import ./outcomes { ambiguous_rows, is_truly_paired, silently_mispaired }
 import ./runways {
-  add_marker, drifted, jittered, moved, nudged, runway, three_pole_runway, without,
+  add_marker, drifted, jittered, moved, nudged, runway, shuffled, three_pole_runway, without,
 }
 import ./survey { Marker }
 
@@ -77,7 +77,7 @@ test "one replanted pole of three or more leaves each flag its partner, or its r
   expect silently_mispaired(compared) == []
 }
 
-test "so it does on the usual runway, for any pole and any way that it moved" {
+test "no flag of the usual runway is silently mispaired, whichever pole moved and however" {
   before = three_pole_runway(norths: [0.0, each(30.0, 50.0)])
   pole = each(0..3)
   for east in -4..=4 {
@@ -88,7 +88,7 @@ test "so it does on the usual runway, for any pole and any way that it moved" {
   }
 }
 
-test "flags that are in no row don't follow a replanted pole either" {
+test "flags that are in no row don't follow a replanted pole" {
   var before = three_pole_runway()
   for north in [320.0, 350.0] { add_marker(edit before, 340.0, north) }
   expect silently_mispaired(compare(before, nudged(before, 2, 3, 0.0, each(-30.0, 30.0)))) == []
@@ -100,4 +100,39 @@ test "a replanted pole is still seen through on ice that stretched, with lost an
   var after = without(stretched, [6, 20])
   add_marker(edit after, 200.0, 150.0)
   expect silently_mispaired(compare(before, jittered(after, 0.05, 1))) == []
+}
+
+// Two rows of 20 flags, and only two poles, which face each other across the runway at this spot.
+fn runway_with_gate(spacing: F64, width: F64, east: F64) -> List<Marker> {
+  var markers = runway(2, 20, spacing, width).filter(marker => marker.is_flag())
+  add_marker(edit markers, east, -10.0, 1)
+  add_marker(edit markers, east, width + 10.0, 2)
+  markers
+}
+
+test "one of two close poles that moved 2 m doesn't pair a row with the one beside it" {
+  before = runway_with_gate(150.0, 45.0, -40.0)
+  compared = compare(before, nudged(before, 40, 41, 2.0, 0.0))
+  expect is_truly_paired(compared) and ambiguous_rows(compared) == [false, false]
+}
+
+type Line = Int where 0 <= it < 60
+type Decimeters = Int where -50 <= it <= 50
+type Shear = Int where -50 <= it <= 50  // in thousandths
+
+test "finds the true pairs when the poles turned and the rows didn't" (
+  slip: (Decimeters, Decimeters),
+  shear: Shear,
+  lost: [Line; 4],
+  degrees: u16,
+  seed: u16,
+) {
+  (spacing, width) = each((50.0, 60.0), (150.0, 45.0))
+  planted = jittered(runway_with_gate(spacing, width, each(-0.5, 9.5) * spacing), 0.5, seed)
+  slipped = nudged(planted, 40, 41, F64(slip.0) / 10.0, F64(slip.1) / 10.0)
+  sheared = moved(slipped, at => at + vec2(at.y * F64(shear) / 1000.0, 0.0))
+  after = jittered(drifted(sheared, 730.0, -410.0, F64(degrees)), 0.05, seed + 1)
+  gone = lost.filter(line => line < 40)
+  compared = compare(planted, shuffled(without(after, gone.map(line => Int(line))), seed))
+  expect is_truly_paired(compared) and not ambiguous_rows(compared).has(true)
 }

@@ -1,5 +1,8 @@
+import ./comparison { compare }
+import ./outcomes { is_truly_paired }
 import ./runways {
-  add_marker, drifted, jittered, nudged, runway, shuffled, three_pole_runway, without,
+  add_marker, drifted, jittered, nudged, runway, runway_with_bars, shuffled, three_pole_runway,
+  without,
 }
 
 fn rows_of(markers: [Marker]) -> List<List<Size>> { Layout.of(markers).rows.map(row => row.flags) }
@@ -93,4 +96,39 @@ test "staggered rows are each found whole, if they're a tenth of a spacing apart
   planted = nudged(opposite, 3 + flags, 3 + 2 * flags, F64(stagger) * meters, 0.0)
   left = without(jittered(planted, 0.3 * meters, seed), [3 + Int(lost) % 80])
   expect_planted_rows(shuffled(drifted(left, 5e5, -1e6, F64(degrees)), seed), flags)
+}
+
+test "close flags at the thresholds don't hide a row's slide or a flag that's out of line" {
+  before = runway_with_bars(8, 2.0, 1)
+  slid = compare(before, nudged(before, 0, 12, 28.0, 0.0))
+  expect List.filled_by(12, flag => slid.is_in_ambiguous_row(flag)) == List.filled(12, true)
+  crooked = compare(before, nudged(before, 5, 6, 0.0, 3.0))
+  expect is_truly_paired(crooked) and crooked.strays.map(stray => stray.marker) == [5]
+}
+
+type BarSize = Int where 0 <= it <= 15
+type BarStep = Int where 1 <= it <= 10
+type RowFlag = Int where 0 <= it < 24
+type Sideways = Int where -9 <= it <= 9  // An end flag is only looked for halfway to its bar.
+
+test "a runway's rows and their reach are the same, however many close flags stand near it" (
+  flags_in_bar: BarSize,
+  step: BarStep,
+  flag: RowFlag,
+  meters: Sideways,
+  degrees: u16,
+  seed: u16,
+) {
+  before = runway_with_bars(flags_in_bar, F64(step), seed)
+  after = drifted(nudged(before, flag, flag + 1, 0.0, F64(meters)), 90.0, 40.0, F64(degrees))
+  compared = compare(before, after)
+  rows = compared.layout.places[..24].map(place => place?.row)
+  expect rows == List.filled(12, rows[0]) + List.filled(12, rows[12])
+  expect rows[0] is not none and rows[12] is not none and rows[0] != rows[12]
+  expect is_truly_paired(compared)
+}
+
+test "a chain that slants into a row from a bar doesn't take the row's place" {
+  before = runway_with_bars(5, 8.0, 13)
+  expect compare(before, before).layout.places[12..24].all(place => place?.row == 1)
 }

@@ -10,7 +10,9 @@ test "neighbors run along the rows, across the runway and out to the poles" {
 
 type Small = Int where 0 <= it <= 6
 
-test "agrees with trying every third marker" (spots: [(Small, Small); 9]) {
+test "the close markers are those that trying every third marker finds" (
+  spots: [(Small, Small); 9],
+) {
   distinct = Set.of(spots).keys()
   points = distinct.map(((x, y)) => vec2(F64(x), F64(y)))
   markers = indexes_where(points, _ => true)

@@ -46,7 +46,7 @@ test "the brief is the report cut down, for every mix of findings" {
   expect brief(compared) == cut_by_hand(text(compared))
 }
 
-test "so it is for any upsets" (upsets: [Upset; 3]) {
+test "the brief is the report cut down, for any upsets" (upsets: [Upset; 3]) {
   before = runway(rows: 4, flags: 10)
   compared = comparison.compare(before, upset_by(before, upsets, vec2(0.1, 0.02)))
   expect brief(compared) == cut_by_hand(text(compared))

@@ -184,3 +184,31 @@ pub fn with_row_slid_past() -> List<Marker> {
 pub fn runway_among(poles: [(F64, F64)], flags: Int = 12) -> List<Marker> {
   joined([poles_at(poles), row_of(flags), row_of(flags, north: 50.0)])
 }
+
+// The markers are the flags at these distances east, and then a pole off each end of the row.
+pub fn row_at(easts: [Int]) -> List<Marker> {
+  var markers = List<Marker>()
+  for east in easts { add_marker(edit markers, F64(east), 0.0) }
+  add_marker(edit markers, -40.0, -25.0, 1)
+  add_marker(edit markers, F64(easts[easts.size - 1] + 40), -25.0, 2)
+  markers
+}
+
+// Two rows of 12 flags, and then a bar of close flags that runs outward from each corner. The bars
+// stand 20 m past the ends of the rows.
+pub fn runway_with_bars(flags_in_bar: Int, step: F64, seed: Int) -> List<Marker> {
+  var markers = jittered(runway(), 0.8, seed)
+  for east in [-20.0, 570.0] {
+    for flag in 0..flags_in_bar {
+      add_marker(edit markers, east, -F64(flag) * step)
+      add_marker(edit markers, east, 60.0 + F64(flag) * step)
+    }
+  }
+
+  markers
+}
+
+// The three-pole runway, with its second row half a spacing further east.
+pub fn staggered_runway(spacing: F64, width: F64) -> List<Marker> {
+  nudged(three_pole_runway(12, spacing, [0.0, width]), 15, 27, spacing / 2.0, 0.0)
+}

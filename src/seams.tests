@@ -37,7 +37,7 @@ type Opening = Int where -50 <= it <= 130
 type FlagIndex = Int where 0 <= it < 40
 type Permille = Int where -20 <= it <= 20
 
-test "nor is it with other poles, and with drift, stretch, noise and losses" (
+test "no flag is silently taken for the next at a rift, with any poles, stretch and losses" (
   poles: Poles,
   gap: Gap,
   meters: Opening,
@@ -59,7 +59,7 @@ test "the one flag that's left beyond a rift isn't taken for the lost one after 
   expect wrong_guesses(compare(before, after)) == []
 }
 
-test "nor is the last of three that are exactly halfway" {
+test "the last of three flags that a rift moved exactly halfway isn't taken for a lost one" {
   before = jittered(runway_with(:far_off), 1.0, 0)
   after = jittered(rifted(without(before, [0, 19]), 930, 30), 0.05, 1)
   expect wrong_guesses(compare(before, after)) == []
@@ -159,7 +159,7 @@ test "a pole beside the row or beyond it may be up to two thirds of a spacing ou
   expect has_seam(before, each(-41.0, 41.0)) and not has_seam(before, each(-39.0, 39.0))
 }
 
-test "that's two thirds of the spacing, and not of a gap" {
+test "a seam is two thirds of the row's spacing, and not of a gap" {
   before = without(row_with_pole(1180.0, -25.0), [1, 4, 6, 9, 11, 13, 16, 18])
   expect has_seam(before, 41.0)
 }
@@ -184,7 +184,7 @@ test "a wide rift beyond the last pole isn't taken for a lost flag and a squeeze
   expect wrong_guesses(compare(before, rifted(before, 750, 45))) == []
 }
 
-test "nor is one in a piece of a row that long gaps cut off from the poles" {
+test "a wide rift is noticed in a piece of a row that long gaps cut off from the poles" {
   gaps = [9, 10, 11, 12, 21, 22, 23, 24]
   before = without(runways.runway(2, 30, 60.0, 60.0), gaps + gaps.map(flag => flag + 30))
   expect wrong_guesses(compare(before, rifted(before, 930, 45))) == []
@@ -194,7 +194,7 @@ type InnerGap = Int where 0 <= it < 19
 type Width = Int where 0 <= it <= 135
 
 // A rift that's a whole number of spacings wide leaves no jump, so it can't be told from lost flags
-// and new ones. NOTES.md puts that to the owner.
+// and new ones. That's among README.md's limits.
 test "with no pole beyond it, a rift that leaves a jump gives no wrong pair without a warning" (
   gap: InnerGap,
   meters: Width,

@@ -37,7 +37,10 @@ test "any two surveys at all account for each marker once" (
 type Cell = Int where 0 <= it <= 11
 
 // The later flags are on a finer grid, so many of them are exactly between two earlier ones.
-test "so do surveys that are full of ties" (before: [(Cell, Cell); 20], after: [(Cell, Cell); 20]) {
+test "surveys that are full of ties account for each marker once" (
+  before: [(Cell, Cell); 20],
+  after: [(Cell, Cell); 20],
+) {
   expect_every_marker_once(
     survey_of(before.map(((x, y)) => Point { east: x * 50_000, north: y % 3 * 50_000 })),
     survey_of(after.map(((x, y)) => Point { east: x * 25_000, north: y % 3 * 50_000 })),
