@@ -61,11 +61,6 @@ test "a flag that moved less than a meter is out of line under a smaller offset 
   expect strays_in(before, after, Limits { offset: 0.5 }) == [(5, true)]
 }
 
-test "a pole that's far from its place is listed" {
-  before = runway()
-  expect strays_in(before, nudged(before, 24, 25, -900.0, 0.0)) == [(24, true)]
-}
-
 test "a row's end that swung sideways is a bend, right to its last flag" {
   before = runway(rows: 1, flags: 20)
   after = moved(before, at => at + vec2(0.0, 0.024 * max(at.x - 700.0, 0.0)))

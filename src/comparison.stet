@@ -6,7 +6,6 @@ import ./forecast { Forecast, Target }
 import ./layout { Layout, Row }
 import ./limits { Limits }
 import ./matching
-import ./mixups { Exchange }
 import ./neighbors
 import ./pairing { Pairing }
 import ./rigid { Motion }
@@ -15,6 +14,7 @@ import ./sliding { CloseCall }
 import ./slip { Slip }
 import ./strain { Link, Stretch }
 import ./survey { Marker, has_distinct_poles, points_of }
+import ./vetting
 import ./zones { Zone }
 
 // Why a row's pairing can't be trusted.
@@ -34,20 +34,6 @@ pub data Comparison {
   slips: List<Slip?> = [],  // one for each link
   zones: List<Zone> = [],   // the unusual ones
   drift: Drift,
-}
-
-pub type Refusal = too_few_poles | mixed_up(List<Exchange>) | poles_disagree
-
-pub fn Refusal.message(self) -> Text {
-  match self {
-    :too_few_poles => "at least two numbered poles must be in both surveys"
-    :mixed_up(exchanges) => {
-      to_check = exchanges.map(exchange => exchange.description()).join(", or ")
-      "the surveys look mixed up: check {to_check}"
-    }
-    :poles_disagree =>
-      "the distances between the poles don't agree: check their numbers and the units"
-  }
 }
 
 pub fn compare(before: [Marker], after: [Marker], limits: Limits = Limits {}) -> Comparison {
@@ -112,7 +98,7 @@ pub fn compare(before: [Marker], after: [Marker], limits: Limits = Limits {}) ->
       coverage.holds_just_those_beyond(
         result.overhangs[number],
         points_of(before, row.flags),
-        points_of(before, steady_poles(Pairing.of_poles(before, after))),
+        points_of(before, vetting.steady_poles(Pairing.of_poles(before, after))),
       )
     }
   }
@@ -132,7 +118,7 @@ pub fn compare(before: [Marker], after: [Marker], limits: Limits = Limits {}) ->
   }
 
   var pairing = Pairing.of_poles(before, after)
-  poles = steady_poles(pairing)
+  poles = vetting.steady_poles(pairing)
   layout = Layout.of(before)
   forecast = Forecast.of(pairing, layout, poles)
   targets = forecast.targets
@@ -157,7 +143,7 @@ pub fn compare(before: [Marker], after: [Marker], limits: Limits = Limits {}) ->
     drift: forecast.drift,
   }
 
-  compared.strays = compared.stray_flags() + compared.stray_poles(poles)
+  compared.strays = compared.stray_flags() + vetting.astray_poles(pairing, poles, targets)
   trusted = compared.trusted_markers()
   compared.drift = drift.fit(pairing.tracks(trusted))
   compared.links = compared.measure(trusted)
@@ -313,16 +299,6 @@ fn Comparison.pieces_of(self, row: Row, cuts: [Size]) -> List<List<Size>>? {
   if pieces.all(piece => piece.size >= layout.min_row_size) { pieces } else { none }
 }
 
-fn Comparison.stray_poles(self, steady: [Size]) -> List<Stray> {
-  @pairing.paired()
-    .filter(marker => not @pairing.before[marker].is_flag() and not steady.has(marker))
-    .map(marker => Stray {
-      marker,
-      offset: @pairing.track(marker).to - @targets[marker].center,
-      is_replanted: true,
-    })
-}
-
 // Returns the markers whose movement is known to be the ice's.
 fn Comparison.trusted_markers(self) -> List<Size> {
   claim every marker: Size { result.has(marker) == @is_trusted(marker) }
@@ -342,16 +318,4 @@ fn Comparison.measure(self, trusted: [Size]) -> List<Link> {
   }
 
   neighbors.among(trusted, @layout).map(ends => strain.measure(@pairing, ends))
-}
-
-// Returns the paired poles that can be relied on. There are at least two.
-fn steady_poles(pairing: Pairing) -> List<Size> {
-  poles = pairing.paired()
-  if poles.size < 2 { fail Refusal.too_few_poles }
-  exchanges = mixups.find(pairing)
-  if not exchanges.is_empty() { fail Refusal.mixed_up(exchanges) }
-  tracks = pairing.tracks(poles)
-  steady = poles.filter(pole => not drift.is_astray(pairing.track(pole), tracks))
-  if steady.size < 2 { fail Refusal.poles_disagree }
-  steady
 }

@@ -34,17 +34,6 @@ test "a pole never pairs with a flag, or with another number, even on the same s
   expect compared.pairing.missing() == [3, 24] and compared.pairing.added() == [3, 24]
 }
 
-test "a pole that's far from its place doesn't spoil the pairing" {
-  before = runway()
-  var after = copy before
-  after[24].at.north -= 900_000
-  expect is_truly_paired(compare(before, after))
-}
-
-test "surveys in different units are refused" {
-  expect compare(runway(), moved(runway(), at => at / 0.3048)) fails :poles_disagree
-}
-
 test "an ambiguous row has no say in the drift" {
   before = runway()
   expect compare(before, nudged(before, 0, 12, 25.0, 0.0)).drift.shift.length() < 1e-6

@@ -10,6 +10,7 @@ import ./layout { Layout }
 import ./lists { indexes_where, median }
 import ./nearby { Nearby }
 import ./pairing { Pairing, Track }
+import ./vetting
 
 // The ellipse in which a marker is looked for. `along` and `across` are its radii in meters.
 pub data Target { center: Vector, direction: Vector, along: F64, across: F64 }
@@ -66,14 +67,14 @@ pub fn Forecast.of(pairing: Pairing, layout: Layout, poles: [Size]) -> Forecast 
   // One replanted pole can draw the flags near it onto their neighbors, and the rest then follow.
   // So the flags are also looked for without each pole that's out of step with the others.
   sightings = Sightings.of(pairing)
-  for suspect in drift.suspects(pairing.tracks(poles)) {
+  for suspect in vetting.suspects(pairing.tracks(poles)) {
     found = best.finds(layout, sightings)
     if count_in(found) == layout.flags.size { break }
     others = poles[..suspect] + poles[suspect + 1..]
     other = Field.of(pairing, layout, drift.fit(pairing.tracks(others)), others).forecast()
     finds = other.finds(layout, sightings)
     rest = pairing.tracks(others) + finds.filter_map(track => track)
-    if drift.moved_alone(pairing.track(poles[suspect]), rest)
+    if vetting.is_out_of_step(pairing.track(poles[suspect]), rest)
         and is_better(finds, found, sightings.points.size) {
       best = other
     }
