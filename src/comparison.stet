@@ -2,12 +2,13 @@
 import ./alignment { Stray }
 import ./coverage { Overhang }
 import ./drift { Drift }
-import ./forecast { Forecast, Target }
+import ./forecast { Forecast }
 import ./layout { Layout, Row }
 import ./limits { Limits }
 import ./matching
 import ./neighbors
 import ./pairing { Pairing }
+import ./reach { Target }
 import ./rigid { Motion }
 import ./seams { Seam }
 import ./sliding { CloseCall }

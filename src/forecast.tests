@@ -1,4 +1,5 @@
 import ./comparison { compare }
+import ./geometry { distance }
 import ./outcomes { ambiguous_rows, is_truly_paired, silently_mispaired }
 import ./runways {
   add_marker, drifted, jittered, moved, nudged, runway, shuffled, three_pole_runway, without,

@@ -1,7 +1,7 @@
 // Pairs the flags so that their total misfit is as small as it can be.
-import ./forecast { Target }
 import ./lists { indexes_where }
 import ./pairing { Pairing }
+import ./reach { Target }
 
 // A later flag that's inside an earlier flag's target.
 data Candidate { later: Size, misfit: F64 }

@@ -1,4 +1,3 @@
-// How far from its expected place a flag is looked for.
 import ./comparison { compare }
 import ./outcomes { ambiguous_rows, is_truly_paired }
 import ./runways { add_marker, drifted, nudged, row_at, runway, without }

@@ -6,11 +6,12 @@
 // spacing. If no pole stands beyond the rift, the signs are a smaller jump, with a missing flag
 // beside it and a new one past the row's end.
 import ./drift { Drift }
-import ./forecast { Forecast, Target }
+import ./forecast { Forecast }
 import ./geometry { Vector, distance }
 import ./layout { Layout, Row }
 import ./lists { indexes_where, median }
 import ./pairing { Pairing }
+import ./reach { Target }
 
 // Two markers that follow one another along a row, and how far apart their movements along it are,
 // in meters.

@@ -1,8 +1,8 @@
 // Finds rows whose pairing would fit about as well if it were slid along by one flag.
-import ./forecast { Target }
 import ./geometry { Point, Vector, distance }
 import ./layout { Row }
 import ./pairing { Pairing }
+import ./reach { Target }
 
 // One found flag's distance in millimeters from where it's expected: `kept` as it's paired, and
 // `slid` if it's really the next flag along. `position` is its place in the row.

@@ -5,10 +5,10 @@
 // replanted a shorter way. It's measured like any other, but the forecast may do without it.
 import ./alignment { Stray }
 import ./drift
-import ./forecast { Target }
 import ./geometry { distance }
 import ./mixups { Exchange }
 import ./pairing { Pairing, Track }
+import ./reach { Target }
 
 pub type Refusal = too_few_poles | mixed_up(List<Exchange>) | poles_disagree
 
