@@ -1,5 +1,6 @@
 // Runs each stage of the comparison in turn.
 import ./alignment { Stray }
+import ./chains { min_row_size }
 import ./coverage { Overhang }
 import ./drift { Drift }
 import ./forecast { Forecast }
@@ -297,7 +298,7 @@ fn Comparison.pieces_of(self, row: Row, cuts: [Size]) -> List<List<Size>>? {
   }
 
   pieces.push(rest)
-  if pieces.all(piece => piece.size >= layout.min_row_size) { pieces } else { none }
+  if pieces.all(piece => piece.size >= min_row_size) { pieces } else { none }
 }
 
 // Returns the markers whose movement is known to be the ice's.

@@ -1,5 +1,5 @@
 // Finds rows that are staggered. A flag's nearest neighbor is then well along the next row, so the
-// distance to it doesn't say how close that row is.
+// distance to it doesn't say how close that row is. layout.stet explains lines, posts and lanes.
 import ./geometry { Vector, distance, runs_along }
 import ./lists { median }
 
@@ -11,7 +11,7 @@ pub fn Lane.is_left_by(self, step: Vector) -> Bool {
   runs_along(@direction, step) and 2.0 * @direction.cross(step).abs() >= @width
 }
 
-// Where a flag is on a straight line of them. `step` is its distance to the nearest on that line.
+// `direction` is a unit vector, and `step` is the flag's distance to the nearest on its line.
 data Post { direction: Vector, step: F64 }
 
 // Lines within about three degrees of each other are parallel.
@@ -28,8 +28,8 @@ const max_width_in_distances = 0.85
 // This many of a line's flags need such a neighbor, so that a few crooked ones don't count.
 const min_witnesses = 3
 
-// `lines` are very straight chains that share no flag, and `neighbors` has each marker's nearest
-// flags. Gives a lane to each flag of a line that has a staggered one beside it.
+// Gives a lane to each flag of a line that has a staggered one beside it. `neighbors` has each
+// marker's nearest flags.
 pub fn of(points: [Vector], lines: [List<Size>], neighbors: [List<Size>]) -> List<Lane?> {
   var posts: List<Post?> = List.filled(points.size, none)
   for line in lines {
