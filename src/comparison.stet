@@ -1,5 +1,6 @@
 // Runs each stage of the comparison in turn.
 import ./alignment { Stray }
+import ./ambiguity { Ambiguity }
 import ./chains { min_row_size }
 import ./coverage { Overhang }
 import ./drift { Drift }
@@ -11,16 +12,12 @@ import ./neighbors
 import ./pairing { Pairing }
 import ./reach { Target }
 import ./rigid { Motion }
-import ./seams { Seam }
-import ./sliding { CloseCall }
+import ./sliding
 import ./slip { Slip }
 import ./strain { Link, Stretch }
 import ./survey { Marker, has_distinct_poles, points_of }
 import ./vetting
 import ./zones { Zone }
-
-// Why a row's pairing can't be trusted.
-pub type Ambiguity = close_call(CloseCall) | seam(Seam)
 
 // Markers are named by their indexes in the earlier survey.
 pub data Comparison {
@@ -79,7 +76,7 @@ pub fn compare(before: [Marker], after: [Marker], limits: Limits = Limits {}) ->
     result.ambiguities.size == result.layout.rows.size and every number, row in result.layout.rows {
       match result.ambiguities[number] {
         none => not sliding.could_slide(row, result.pairing, result.targets)
-          and sliding.find(row, result.pairing, result.targets) is none
+          and sliding.find_as_paired(row, result.pairing, result.targets) is none
         some(_) => every link in result.links {
           not row.flags.has(link.ends.first) and not row.flags.has(link.ends.second)
         }
@@ -125,14 +122,7 @@ pub fn compare(before: [Marker], after: [Marker], limits: Limits = Limits {}) ->
   forecast = Forecast.of(pairing, layout, poles)
   targets = forecast.targets
   matching.pair_flags(edit pairing, targets)
-  ambiguities = layout.rows.map(row => {
-    if sliding.find(row, pairing, targets) is some(call) { return some(Ambiguity.close_call(call)) }
-    seam = seams.find(row, pairing, layout, forecast.drift, poles)
-      else seams.find_open(row, pairing, layout, forecast, poles)
-    if seam is some(found) { return some(Ambiguity.seam(found)) }
-    sliding.find_displaced(row, pairing, targets).map(call => Ambiguity.close_call(call))
-  })
-
+  ambiguities = layout.rows.map(row => ambiguity.find(row, pairing, layout, forecast, poles))
   pole_points = points_of(before, poles)
   overhangs = layout.rows.map(row => coverage.overhangs(points_of(before, row.flags), pole_points))
   var compared = Comparison {
