@@ -1,20 +1,22 @@
 // Runs each stage of the comparison in turn.
-import ./alignment { Stray }
 import ./ambiguity { Ambiguity }
-import ./chains { min_row_size }
+import ./bends
 import ./coverage { Overhang }
 import ./drift { Drift }
 import ./forecast { Forecast }
-import ./layout { Layout, Row }
+import ./layout { Layout }
 import ./limits { Limits }
 import ./matching
 import ./neighbors
 import ./pairing { Pairing }
+import ./profile { Profile }
 import ./reach { Target }
+import ./replanting
 import ./rigid { Motion }
 import ./sliding
 import ./slip { Slip }
 import ./strain { Link, Stretch }
+import ./strays { Stray, is_replanted }
 import ./survey { Marker, has_distinct_poles, points_of }
 import ./vetting
 import ./zones { Zone }
@@ -135,14 +137,22 @@ pub fn compare(before: [Marker], after: [Marker], limits: Limits = Limits {}) ->
     drift: forecast.drift,
   }
 
-  compared.strays = compared.stray_flags() + vetting.astray_poles(pairing, poles, targets)
+  profiles = List.filled_by(layout.rows.size, number => {
+    if ambiguities[number] is not none { return none }
+    Profile.of_row(layout.rows[number], pairing, forecast.drift)
+  })
+
+  compared.strays = profiles.flat_map(
+    row => row.map(profile => replanting.find(profile, limits)) else []
+  ) + vetting.astray_poles(pairing, poles, targets)
   trusted = compared.trusted_markers()
   compared.drift = drift.fit(pairing.tracks(trusted))
   compared.links = compared.measure(trusted)
   compared.stretches = strain.unusual_stretches(compared.links, limits)
   compared.slips = slip.measure(compared.links, pairing, limits)
   compared.zones = zones.find(compared.links, compared.slips, layout)
-  compared.strays = compared.strays_by_piece(forecast.drift)
+  bent = bends.find(profiles, compared.links, compared.slips, limits)
+  compared.strays = strays.combine(compared.strays, bent, layout)
   prove every motion: Motion {
     if compared.is_carried_by(motion) { compared.stretches.is_empty() }
   } by {
@@ -208,10 +218,6 @@ spec fn Comparison.is_trusted(self, marker: Size) -> Bool {
     and not is_replanted(marker, @strays)
 }
 
-spec fn is_replanted(marker: Size, strays: [Stray]) -> Bool {
-  any stray in strays { stray.marker == marker and stray.is_replanted }
-}
-
 spec fn Comparison.has_rows_measured(self, links: [Link]) -> Bool {
   every number, row in @layout.rows {
     neighbors.links_all(
@@ -240,55 +246,6 @@ pub fn Comparison.is_near_ambiguous_row(self, later: Size) -> Bool {
     along = max(target.along, max_slide_in_steps * @layout.rows[place.row].usual_step)
     @is_in_ambiguous_row(flag) and Target { ..target, along }.misfit(marker.at.vector()) < 1.0
   })
-}
-
-fn Comparison.stray_flags(self) -> List<Stray> {
-  @layout.rows
-    .filter(row => not @is_in_ambiguous_row(row.flags[0]))
-    .flat_map(row => alignment.strays(row, @pairing, @drift, @limits))
-}
-
-// A crack puts a row's pieces out of line with one another, and that's already listed as slip. So
-// this returns the strays with such rows' bends judged again, in each piece.
-fn Comparison.strays_by_piece(self, drift: Drift) -> List<Stray> {
-  claim every marker: Size {
-    is_replanted(marker, result) == is_replanted(marker, @strays)
-  }
-
-  replanted = Set.of(@strays.filter(stray => stray.is_replanted).map(stray => stray.marker))
-  var found = @strays
-  for number, cuts in @zones.flat_map(zone => zone.links).group_by(i => @links[i].ends.row) {
-    row = @layout.rows[number else continue]
-    pieces = @pieces_of(row, cuts) else continue
-    found.retain(stray => stray.is_replanted or @layout.places[stray.marker]?.row != number)
-    found += pieces
-      .flat_map(piece => alignment.bends(piece, @pairing, drift, @limits))
-      .filter(bend => not replanted.has(bend.marker))
-  }
-
-  // The poles, which have no place in a row, stay last.
-  found.sorted_by(stray => {
-    place = @layout.places[stray.marker] else return (@layout.rows.size, 0)
-    (place.row, place.position)
-  })
-}
-
-// Cuts a row's paired flags at `cuts`, which are the indexes of its links that slipped. Returns
-// none unless they all slipped one way, and each piece could be a row.
-fn Comparison.pieces_of(self, row: Row, cuts: [Size]) -> List<List<Size>>? {
-  if Set.of(cuts.map(i => @slips[i]?.is_to_left())).size > 1 { return none }
-  var pieces = List<List<Size>>()
-  var rest = row.flags.filter(flag => @pairing.partners[flag] is not none)
-  for i in cuts {
-    ends = @links[i].ends
-    (some(first), some(second)) = (rest.find(ends.first), rest.find(ends.second))
-      else panic("a row's links are in order along it")
-    pieces.push(copy rest[..first + 1])
-    rest.remove_range(0, second)
-  }
-
-  pieces.push(rest)
-  if pieces.all(piece => piece.size >= min_row_size) { pieces } else { none }
 }
 
 // Returns the markers whose movement is known to be the ice's.

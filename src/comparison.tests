@@ -1,8 +1,6 @@
 import vectors { vec2 }
 import ./outcomes { ambiguous_rows, is_truly_paired }
-import ./runways {
-  add_marker, cracked, drifted, jittered, moved, nudged, runway, shuffled, without,
-}
+import ./runways { add_marker, drifted, jittered, moved, nudged, runway, shuffled, without }
 
 type FlagIndex = Int where 0 <= it < 60
 type Permille = Int where -20 <= it <= 20
@@ -55,12 +53,4 @@ test "a new marker is in doubt only if it's a flag on an ambiguous row's line" {
   compared = compare(before, after)
   expect [28, 29, 30, 31].map(later => compared.is_near_ambiguous_row(later))
     == [true, false, false, false]
-}
-
-test "a replanted flag counts in its piece, unless the length that slipped steps over it" {
-  before = runway(rows: 1, flags: 9)
-  after = nudged(nudged(cracked(before, 225.0, 5.0), 1, 2, 0.0, -9.0), 4, 5, 0.0, -9.0)
-  compared = compare(before, without(after, [7]))
-  cuts = compared.zones.flat_map(zone => zone.links)
-  expect compared.pieces_of(compared.layout.rows[0], cuts) == [[0, 1, 2, 3], [5, 6, 8]]
 }

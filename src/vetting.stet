@@ -3,12 +3,12 @@
 // A pole is *astray* if it moved further than any ice could, and *steady* otherwise. One that's
 // astray is never used. A steady pole can still be *out of step* with the others, if it was
 // replanted a shorter way. It's measured like any other, but the forecast may do without it.
-import ./alignment { Stray }
 import ./drift
 import ./geometry { distance }
 import ./mixups { Exchange }
 import ./pairing { Pairing, Track }
 import ./reach { Target }
+import ./strays { Stray }
 
 pub type Refusal = too_few_poles | mixed_up(List<Exchange>) | poles_disagree
 
