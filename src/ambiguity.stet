@@ -36,3 +36,9 @@ pub fn find(
   if seam is some(found) { return :seam(found) }
   :close_call(try sliding.find_despite_pairing(row, pairing, forecast.targets))
 }
+
+// Whether a marker of the earlier survey is in an ambiguous row. `ambiguities` has one for each
+// row.
+pub fn covers(marker: Size, layout: Layout, ambiguities: [Ambiguity?]) -> Bool {
+  layout.places[marker] is some(place) and ambiguities[place.row] is not none
+}

@@ -16,8 +16,9 @@ import ./rigid { Motion }
 import ./sliding
 import ./slip { Slip }
 import ./strain { Link, Stretch }
-import ./strays { Stray, is_replanted }
+import ./strays { Stray }
 import ./survey { Marker, has_distinct_poles, points_of }
+import ./trust
 import ./vetting
 import ./zones { Zone }
 
@@ -29,12 +30,12 @@ pub data Comparison {
   targets: List<Target>,            // where each marker was looked for
   ambiguities: List<Ambiguity?>,    // one for each row
   overhangs: List<List<Overhang>>,  // each row's flags that are beyond the poles
-  strays: List<Stray> = [],
-  links: List<Link> = [],
-  stretches: List<Stretch> = [],
-  slips: List<Slip?> = [],  // one for each link
-  zones: List<Zone> = [],   // the unusual ones
-  drift: Drift,
+  strays: List<Stray>,
+  links: List<Link>,
+  stretches: List<Stretch>,
+  slips: List<Slip?>,  // one for each link
+  zones: List<Zone>,   // the unusual ones
+  drift: Drift,        // fitted to the markers that were measured
 }
 
 pub fn compare(before: [Marker], after: [Marker], limits: Limits = Limits {}) -> Comparison {
@@ -118,41 +119,45 @@ pub fn compare(before: [Marker], after: [Marker], limits: Limits = Limits {}) ->
     }
   }
 
+  // Work out which marker is which.
   var pairing = Pairing.of_poles(before, after)
   poles = vetting.steady_poles(pairing)
   layout = Layout.of(before)
   forecast = Forecast.of(pairing, layout, poles)
-  targets = forecast.targets
-  matching.pair_flags(edit pairing, targets)
+  matching.pair_flags(edit pairing, forecast.targets)
   ambiguities = layout.rows.map(row => ambiguity.find(row, pairing, layout, forecast, poles))
   pole_points = points_of(before, poles)
   overhangs = layout.rows.map(row => coverage.overhangs(points_of(before, row.flags), pole_points))
-  var compared = Comparison {
-    limits,
-    layout,
-    pairing,
-    targets,
-    ambiguities,
-    overhangs,
-    drift: forecast.drift,
-  }
 
+  // Set aside the replanted markers. The final drift depends on which those are, so the rows are
+  // judged against the forecast's.
   profiles = List.filled_by(layout.rows.size, number => {
     if ambiguities[number] is not none { return none }
     Profile.of_row(layout.rows[number], pairing, forecast.drift)
   })
 
-  compared.strays = profiles.flat_map(
-    row => row.map(profile => replanting.find(profile, limits)) else []
-  ) + vetting.astray_poles(pairing, poles, targets)
-  trusted = compared.trusted_markers()
-  compared.drift = drift.fit(pairing.tracks(trusted))
-  compared.links = compared.measure(trusted)
-  compared.stretches = strain.unusual_stretches(compared.links, limits)
-  compared.slips = slip.measure(compared.links, pairing, limits)
-  compared.zones = zones.find(compared.links, compared.slips, layout)
-  bent = bends.find(profiles, compared.links, compared.slips, limits)
-  compared.strays = strays.combine(compared.strays, bent, layout)
+  replanted =
+    replanting.find(profiles, limits) + vetting.astray_poles(pairing, poles, forecast.targets)
+  trusted = trust.trusted_markers(pairing, layout, ambiguities, replanted)
+
+  // Measure the rest.
+  links = measure(trusted, pairing, layout)
+  slips = slip.measure(links, pairing, limits)
+  compared = Comparison {
+    strays: strays.combine(replanted, bends.find(profiles, links, slips, limits), layout),
+    stretches: strain.unusual_stretches(links, limits),
+    zones: zones.find(links, slips, layout),
+    drift: drift.fit(pairing.tracks(trusted)),
+    targets: forecast.targets,
+    limits,
+    layout,
+    pairing,
+    ambiguities,
+    overhangs,
+    links,
+    slips,
+  }
+
   prove every motion: Motion {
     if compared.is_carried_by(motion) { compared.stretches.is_empty() }
   } by {
@@ -166,6 +171,22 @@ pub fn compare(before: [Marker], after: [Marker], limits: Limits = Limits {}) ->
   }
 
   compared
+}
+
+fn measure(trusted: [Size], pairing: Pairing, layout: Layout) -> List<Link> {
+  claim every link in result {
+    link.is_measured_in(pairing) and trusted.has(link.ends.first) and trusted.has(link.ends.second)
+  }
+
+  claim every number, row in layout.rows {
+    neighbors.links_all(
+      result.map(link => link.ends),
+      row.flags.filter(flag => trusted.has(flag)),
+      number,
+    )
+  }
+
+  neighbors.among(trusted, layout).map(ends => strain.measure(pairing, ends))
 }
 
 proof fn has_no_zones(compared: Comparison, motion: Motion) {
@@ -212,10 +233,7 @@ proof fn has_no_stretches(compared: Comparison, motion: Motion) {
 }
 
 spec fn Comparison.is_trusted(self, marker: Size) -> Bool {
-  @pairing.partners.get(marker) is some(some(_))
-    and not (@layout.places.get(marker) is some(some(place))
-      and @ambiguities.get(place.row) is some(some(_)))
-    and not is_replanted(marker, @strays)
+  trust.is_trusted(marker, @pairing, @layout, @ambiguities, @strays)
 }
 
 spec fn Comparison.has_rows_measured(self, links: [Link]) -> Bool {
@@ -229,42 +247,3 @@ spec fn Comparison.has_rows_measured(self, links: [Link]) -> Bool {
 }
 
 spec fn Comparison.is_carried_by(self, motion: Motion) -> Bool { motion.carries(@pairing) }
-
-pub fn Comparison.is_in_ambiguous_row(self, marker: Size) -> Bool {
-  @layout.places[marker] is some(place) and @ambiguities[place.row] is not none
-}
-
-// Beyond a rift, a row's last flags can be this far past where any of its flags was expected.
-const max_slide_in_steps = 3.0
-
-// Whether a marker of the later survey stands where it could belong to an ambiguous row.
-pub fn Comparison.is_near_ambiguous_row(self, later: Size) -> Bool {
-  marker = @pairing.after[later]
-  marker.is_flag() and @layout.flags.any(flag => {
-    place = @layout.places[flag] else return false
-    target = @targets[flag]
-    along = max(target.along, max_slide_in_steps * @layout.rows[place.row].usual_step)
-    @is_in_ambiguous_row(flag) and Target { ..target, along }.misfit(marker.at.vector()) < 1.0
-  })
-}
-
-// Returns the markers whose movement is known to be the ice's.
-fn Comparison.trusted_markers(self) -> List<Size> {
-  claim every marker: Size { result.has(marker) == @is_trusted(marker) }
-
-  @pairing.paired().filter(marker => {
-    not @is_in_ambiguous_row(marker)
-      and not @strays.any(stray => stray.marker == marker and stray.is_replanted)
-  })
-}
-
-fn Comparison.measure(self, trusted: [Size]) -> List<Link> {
-  proved require every marker: Size { trusted.has(marker) == @is_trusted(marker) }
-
-  claim @has_rows_measured(result)
-  claim every link in result {
-    link.is_measured_in(@pairing) and @is_trusted(link.ends.first) and @is_trusted(link.ends.second)
-  }
-
-  neighbors.among(trusted, @layout).map(ends => strain.measure(@pairing, ends))
-}

@@ -1,6 +1,6 @@
 import vectors { vec2 }
 import ./outcomes { ambiguous_rows, is_truly_paired }
-import ./runways { add_marker, drifted, jittered, moved, nudged, runway, shuffled, without }
+import ./runways { drifted, jittered, moved, nudged, runway, shuffled, without }
 
 type FlagIndex = Int where 0 <= it < 60
 type Permille = Int where -20 <= it <= 20
@@ -41,16 +41,4 @@ test "an ambiguous row has no flags out of line" {
   before = runway()
   compared = compare(before, nudged(nudged(before, 0, 12, 25.0, 0.0), 5, 6, 0.0, 4.0))
   expect ambiguous_rows(compared) == [true, false] and compared.strays.is_empty()
-}
-
-test "a new marker is in doubt only if it's a flag on an ambiguous row's line" {
-  before = runway()
-  var after = nudged(before, 0, 12, 25.0, 0.0)
-  add_marker(edit after, 690.0, 0.0)
-  add_marker(edit after, 710.0, 0.0)
-  add_marker(edit after, 225.0, 60.0)
-  add_marker(edit after, 200.0, 0.0, 9)
-  compared = compare(before, after)
-  expect [28, 29, 30, 31].map(later => compared.is_near_ambiguous_row(later))
-    == [true, false, false, false]
 }

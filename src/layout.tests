@@ -1,4 +1,5 @@
 import ./comparison { compare }
+import ./doubts
 import ./outcomes { is_truly_paired }
 import ./runways {
   add_marker, drifted, jittered, nudged, runway, runway_with_bars, shuffled, three_pole_runway,
@@ -101,7 +102,7 @@ test "staggered rows are each found whole, if they're a tenth of a spacing apart
 test "close flags at the thresholds don't hide a row's slide or a flag that's out of line" {
   before = runway_with_bars(8, 2.0, 1)
   slid = compare(before, nudged(before, 0, 12, 28.0, 0.0))
-  expect List.filled_by(12, flag => slid.is_in_ambiguous_row(flag)) == List.filled(12, true)
+  expect List.filled_by(12, flag => doubts.is_in_ambiguous_row(slid, flag)) == List.filled(12, true)
   crooked = compare(before, nudged(before, 5, 6, 0.0, 3.0))
   expect is_truly_paired(crooked) and crooked.strays.map(stray => stray.marker) == [5]
 }

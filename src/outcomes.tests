@@ -1,5 +1,6 @@
 // Judges a comparison of made-up runways, where a marker's `line` says which it really is.
 import ./comparison { Comparison, compare }
+import ./doubts
 import ./limits { Limits }
 import ./lists { indexes_where }
 import ./runways { drifted }
@@ -19,7 +20,7 @@ pub fn is_truly_paired(compared: Comparison) -> Bool { mispaired(compared).is_em
 
 // Returns the mispaired markers that aren't in an ambiguous row.
 pub fn silently_mispaired(compared: Comparison) -> List<Size> {
-  mispaired(compared).filter(marker => not compared.is_in_ambiguous_row(marker))
+  mispaired(compared).filter(marker => not doubts.is_in_ambiguous_row(compared, marker))
 }
 
 // Returns just those that were taken for another marker. Beyond a wide rift, a flag can also be out

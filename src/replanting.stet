@@ -22,8 +22,12 @@ const side_count = 2
 // A neighbor moved with a flag if it rose by over this part of the step up to that flag.
 const min_share = 0.15
 
-// Returns the row's replanted flags, each with its jump as its offset.
-pub fn find(row: Profile, limits: Limits) -> List<Stray> {
+// Returns the replanted flags of each row that has a profile. A flag's offset is its jump.
+pub fn find(rows: [Profile?], limits: Limits) -> List<Stray> {
+  rows.flat_map(profile => if profile is some(row) { find_in(row, limits) } else { [] })
+}
+
+fn find_in(row: Profile, limits: Limits) -> List<Stray> {
   limit = geometry.meters(limits.offset.units)
   jumps = jumps_in(row, limit)
   beside_cracks = cracks.sound_flags(row.tracks, limit)

@@ -1,6 +1,7 @@
 // Words a comparison for the crew.
 import unicode
 import ./comparison { Comparison }
+import ./doubts
 import ./drift { Drift }
 import ./geometry { Vector, meters }
 import ./lists { median }
@@ -198,7 +199,7 @@ fn missing_lines(compared: Comparison) -> List<List<Text>> {
     [
       name(compared, marker),
       "expected at {position_text(compared.targets[marker].center)}",
-      doubt_text(compared.is_in_ambiguous_row(marker)),
+      doubt_text(doubts.is_in_ambiguous_row(compared, marker)),
     ]
   })
 }
@@ -209,7 +210,7 @@ fn added_lines(compared: Comparison) -> List<List<Text>> {
     [
       "{kind(marker)} (line {marker.line} of the later survey)",
       "at {position_text(marker.at.vector())}",
-      doubt_text(compared.is_near_ambiguous_row(later)),
+      doubt_text(doubts.is_near_ambiguous_row(compared, later)),
     ]
   })
 }

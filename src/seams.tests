@@ -1,5 +1,6 @@
 import vectors { vec2 }
 import ./comparison { Comparison, compare }
+import ./doubts
 import ./outcomes { wrong_guesses }
 import ./runways { add_marker, drifted, jittered, moved, nudged, rifted, without }
 import ./survey { Marker }
@@ -70,7 +71,7 @@ test "the rows across a wide rift are ambiguous, and the poles still show it" {
   (edge, meters) = each((570, 45), (570, 60), (30, 45), (1110, 100))
   compared = compare(before, rifted(before, edge, meters))
   expect compared.ambiguities.all(ambiguity => ambiguity is not none)
-  expect compared.pairing.added().all(later => compared.is_near_ambiguous_row(later))
+  expect compared.pairing.added().all(later => doubts.is_near_ambiguous_row(compared, later))
   expect compared.stretches
       .flat_map(stretch => stretch.links)
       .map(link => (link.ends.first, link.ends.second, link.change()))

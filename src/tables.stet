@@ -1,6 +1,7 @@
 // Writes every pair or every measured length as CSV, for a spreadsheet or a plot.
 import csv
 import ./comparison { Comparison }
+import ./doubts
 import ./geometry { meters }
 import ./report { fixed }
 import ./survey { Marker }
@@ -27,7 +28,7 @@ pub fn pairs(compared: Comparison) -> Text {
 
   for later in pairing.added() {
     marker = pairing.after[later]
-    label = if compared.is_near_ambiguous_row(later) { "maybe new" } else { "new" }
+    label = if doubts.is_near_ambiguous_row(compared, later) { "maybe new" } else { "new" }
     sheet.write_row([label, pole_cell(marker)] + blanks(5) + sighting_cells(marker) + blanks(2))
   }
 
@@ -36,7 +37,7 @@ pub fn pairs(compared: Comparison) -> Text {
 
 fn status(compared: Comparison, index: Size) -> Text {
   is_paired = compared.pairing.partners[index] is not none
-  if compared.is_in_ambiguous_row(index) {
+  if doubts.is_in_ambiguous_row(compared, index) {
     return if is_paired { "ambiguous" } else { "maybe missing" }
   }
 
@@ -61,7 +62,7 @@ fn sighting_cells(marker: Marker) -> List<Text> {
 fn outcome_cells(compared: Comparison, index: Size) -> List<Text> {
   if compared.pairing.partners[index] is none { return blanks(5) }
   sighting = sighting_cells(compared.pairing.later(index))
-  if compared.is_in_ambiguous_row(index) { return sighting + blanks(2) }
+  if doubts.is_in_ambiguous_row(compared, index) { return sighting + blanks(2) }
   local = compared.drift.leftover(compared.pairing.track(index))
   sighting + [fixed(local.x, 3), fixed(local.y, 3)]
 }
