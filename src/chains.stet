@@ -14,7 +14,7 @@ const headings_to_try = 6
 // A row carries on across three lost flags, and ends at a longer gap.
 pub const max_gap_in_spacings = 4.5
 
-// How far a flag may be from a row's line and still belong to it, in local clearances.
+// How far a flag may be from straight ahead and still join a row, in local clearances.
 pub const corridor_in_clearances = 0.25
 
 // That's too wide to keep staggered rows apart, so a line has a narrower corridor.

@@ -2,7 +2,7 @@
 //
 // The first attempt follows the flags outward from all the steady poles, as field.stet describes.
 // Poles can mislead it in two ways, so while flags are left unfound there's a retry for each:
-// `retry_turned` and `retry_without`. A retry has to pass `is_gain` to be kept.
+// `retry_turned` and `retry_without`. Both ask `is_gain` whether they found enough more flags.
 import vectors { vec2 }
 import ./drift { Drift }
 import ./field { Field }
@@ -35,8 +35,12 @@ pub fn Forecast.of(pairing: Pairing, layout: Layout, poles: [Size]) -> Forecast 
 
   search = Search { pairing, layout, poles, sightings: Sightings.of(pairing) }
   first = search.follow(drift.fit(pairing.tracks(poles)), poles)
-  var best = search.score(search.retry_turned(first) else first)
-  for suspect in vetting.suspects(pairing.tracks(poles)) {
+  field = search.retry_turned(first) else first
+  suspects = vetting.suspects(pairing.tracks(poles))
+  if suspects.is_empty() { return forecast_from(field) }
+
+  var best = search.score(forecast_from(field))
+  for suspect in suspects {
     if best.found_count == layout.flags.size { break }
     if search.retry_without(suspect, best) is some(better) { best = better }
   }
@@ -63,7 +67,7 @@ fn Search.retry_turned(self, so_far: Field) -> Field? {
 // this tries without the pole at index `suspect`, and returns that attempt if it's better.
 fn Search.retry_without(self, suspect: Size, so_far: Attempt) -> Attempt? {
   others = @poles[..suspect] + @poles[suspect + 1..]
-  retry = @score(@follow(drift.fit(@pairing.tracks(others)), others))
+  retry = @score(forecast_from(@follow(drift.fit(@pairing.tracks(others)), others)))
   rest = @pairing.tracks(others) + retry.finds.filter_map(track => track)
   if not vetting.is_out_of_step(@pairing.track(@poles[suspect]), rest) { return none }
 
@@ -79,15 +83,18 @@ fn Search.follow(self, drift: Drift, poles: [Size]) -> Field {
   Field.of(@pairing, @layout, @sightings, drift, poles)
 }
 
-fn Search.score(self, field: Field) -> Attempt {
-  targets = field.targets()
+fn forecast_from(field: Field) -> Forecast {
+  Forecast { drift: field.drift, targets: field.targets() }
+}
+
+fn Search.score(self, take forecast: Forecast) -> Attempt {
   finds = @layout.flags.map(flag => {
-    @sightings.find(targets[flag]).map(to => Track { from: @layout.points[flag], to })
+    @sightings.find(forecast.targets[flag]).map(to => Track { from: @layout.points[flag], to })
   })
 
   found =
     Set.of(finds.filter_map(find => find.map(track => (track.to.x.bits(), track.to.y.bits()))))
-  Attempt { forecast: Forecast { drift: field.drift, targets }, finds, found_count: found.size }
+  Attempt { forecast, finds, found_count: found.size }
 }
 
 // Turns a drift so that the earlier survey's longest row lies along the longest later row that runs

@@ -33,7 +33,7 @@ fn find_in(row: Profile, limits: Limits) -> List<Stray> {
   beside_cracks = cracks.sound_flags(row.tracks, limit)
   suspects =
     indexes_where(jumps, jump => jump.length() > limit).filter(i => not beside_cracks.has(i))
-  unsuspected = others_than(suspects, row.flags.size)
+  unsuspected = indexes_except(suspects, row.flags.size)
   lone_movers(row, suspects, jumps, limit)
     .filter(i => not may_be_past_crack(row, i, unsuspected, limits))
     .map(i => Stray {
@@ -44,7 +44,7 @@ fn find_in(row: Profile, limits: Limits) -> List<Stray> {
 }
 
 // Returns the rest of the indexes below `count`.
-fn others_than(indexes: [Size], count: Size) -> List<Size> {
+fn indexes_except(indexes: [Size], count: Size) -> List<Size> {
   excluded = Set.of(indexes)
   List.filled_by(count, i => Size(i)).filter(i => not excluded.has(i))
 }
