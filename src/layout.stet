@@ -86,6 +86,8 @@ fn places_in(rows: [Row], marker_count: Size) -> List<Place?> {
   for number, row in rows {
     for position, flag in row.flags {
       invariant has_rows_placed(places, rows, number)  // The earlier rows keep their places.
+
+      // So do this row's flags so far.
       invariant every placed in row.flags[..position] { is_placed(places, placed, number) }
 
       if places[flag] is not none { panic("no flag is in two rows") }
